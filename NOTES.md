@@ -1,0 +1,22 @@
+# Notes
+
+## Open questions about the spec
+- **What does a raw datalog look like?** SPEC.md gives no format and no sample. The auditor reads a
+  line-based text log, which README.md describes. A tester that writes another needs a converter.
+- **What's the bin of a die that failed a test that isn't in the test list?** A patched program can
+  add a test, and its place in the order is then unknown. The auditor doesn't guess. It lists the
+  die as unchecked, as it does one whose record has no bin or has a result that it can't read.
+- **Which is the pass bin?** Bin 1, unless the engineer names another.
+- **When are two records the same die?** When the lot, the wafer and both coordinates are the same,
+  whichever logs they're in. So a deliberate retest is listed as a duplicate too.
+
+## Rules that must always hold
+1. A die's correct bin is the bin of its earliest failing test in program order, whatever order the
+   failures were logged in. A die with no failing test gets the pass bin.
+2. Every die whose logged bin disagrees is listed, with both bins and the test that decided. No die
+   whose bin agrees is called misbinned.
+3. A test name matches only in full, and the longest name wins: VDD_LEAK never matches inside
+   VDD_LEAK_HI.
+4. No die appears in the report more than once. A die that was logged twice is listed as a
+   duplicate, and as nothing else.
+5. A die is never called correct when its record is cut short or has a failure that can't be placed.
