@@ -1,4 +1,6 @@
 // Derives the bin that a die should have been given.
+pub module
+
 import model { Bin, Program, TestIndex }
 
 // `deciding_test` is none for a die that failed nothing.

@@ -10,3 +10,25 @@ pub data Program { tests: List<Test>, pass_bin: Bin }
 
 // A test's index in `Program.tests`, so a lower one runs earlier.
 pub type TestIndex = Size
+
+// `lot` and `wafer` are empty if the log doesn't name them.
+pub data Die { lot: Text, wafer: Text, x: Int, y: Int }
+
+// A line of a log. `log` is the log's index among those being audited, and `line` counts from 1.
+pub data Location { log: Size, line: Size }
+
+// Why a record doesn't tell what the die's bin should be, or what it was.
+pub table Flaw | message: Str {
+  no_bin       | "the record has no BIN line"
+  unknown_test | "the failing test isn't in the test list"
+  many_tests   | "the failing line names more than one test"
+  no_result    | "the test has neither PASS nor FAIL"
+  both_results | "the line has both PASS and FAIL"
+}
+
+pub type Outcome =
+  | complete(failures: List<TestIndex>, logged_bin: Bin)
+  | flawed(flaw: Flaw, location: Location)
+
+// What a log says of one die. A die that was logged twice has two records.
+pub data Record { die: Die, location: Location, outcome: Outcome }
