@@ -6,4 +6,5 @@ limits src/main.stet
 
 // Log scanning and binning don't import each other. They share only the types in src/model.
 folder src/model restricted
+folder src/scanning restricted
 folder src/binning restricted
