@@ -1,0 +1,48 @@
+import model { Test }
+
+fn classify(line: [u8]) -> Line {
+  names: List<Text> = ["VDD_LEAK", "VDD_LEAK_HI", "DIE X", "FAIL SAFE"]
+  program = Program { tests: names.map(name => Test { name, fail_bin: 5 }), pass_bin: 1 }
+  vocabulary = Vocabulary.new(program) else panic("the names are valid")
+  vocabulary.classify(line)
+}
+
+test "a keyword that begins a line says what the line is" {
+  expect classify("LOT A123.1") == :lot("A123.1")
+  expect classify("WAFER: 07") == :wafer("07")
+  expect classify(each("DIE 3 -4", "DIE X=3 Y=-4", "  DIE,+3,-04\r")) == :die(3, -4)
+  expect classify(each("BIN 7", "\tBIN=007 ")) == :bin(7)
+  expect classify(each("", "HARD BIN 7", "BINNING done", "Die size 3 4")) == :other
+}
+
+test "a keyword's line has to be exact" {
+  expect classify(each("LOT", "LOT A WAFER 7")) fails Keyword.lot
+  expect classify(concat(["WAFER ", [u8(0xff)]])) fails Keyword.wafer
+  expect classify(each("DIE 3", "DIE 3 4 5", "DIE Y=3 X=4", "DIE 1.5 2")) fails Keyword.die
+  expect classify("DIE 99999999999999999999 0") fails Keyword.die
+  expect classify(each("BIN", "BIN -1", "BIN 7 2", "BIN seven")) fails Keyword.bin
+}
+
+test "a failing line gives its test, whatever else is on it" {
+  expect classify("210 VDD_LEAK_HI 12.4 uA FAIL") == :failure(1)
+  expect classify(each("FAIL VDD_LEAK", "VDD_LEAK: fail", "7,\"VDD_LEAK\",Fail")) == :failure(0)
+  expect classify("VDD_LEAK limit=VDD_LEAK FAIL") == :failure(0)
+  expect classify(concat(["VDD_LEAK 3 ", [u8(0xb5)], "A FAIL"])) == :failure(0)  // µ in Latin-1
+}
+
+test "a passing line is skipped, even for a test that isn't listed" {
+  expect classify(each("VDD_LEAK PASS", "VDD_LEAK Pass", "VDD_LEAK pass", "NEW PASS")) == :other
+}
+
+test "a keyword or a result inside a test's name is part of the name" {
+  expect classify("DIE X FAIL") == :failure(2)
+  expect classify("FAIL SAFE PASS") == :other
+  expect classify("FAIL SAFE FAIL") == :failure(3)
+}
+
+test "a result that can't be placed is unclear" {
+  expect classify("VDD_LEAK_LO FAIL") == :unclear(:unknown_test, true)
+  expect classify("VDD_LEAK VDD_LEAK_HI FAIL") == :unclear(:many_tests, true)
+  expect classify("VDD_LEAK PASS FAIL") == :unclear(:both_results, true)
+  expect classify(each("VDD_LEAK 3uA", "VDD_LEAK *F*", "FAIL SAFE")) == :unclear(:no_result, false)
+}
