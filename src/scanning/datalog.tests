@@ -1,0 +1,67 @@
+import model { Test }
+
+fn scan(logs: List<Text>) -> List<Record> {
+  tests: List<Test> = [Test { name: "CONT", fail_bin: 9 }, Test { name: "SCAN", fail_bin: 6 }]
+  var scanner = Scanner.new(Program { tests, pass_bin: 1 }) else panic("the names are valid")
+  for log in logs {
+    for line in log.lines() { scanner.add_line(line) }
+    scanner.end_log()
+  }
+
+  scanner.records
+}
+
+fn outcomes(log: Str) -> List<Outcome> { scan([log]).map(record => record.outcome) }
+fn at(line: Size) -> Location { Location { log: 0, line } }
+
+test "a record has the die, its failures in log order, and its bin" {
+  expect scan(["Tester 4\nLOT A\nWAFER 7\nDIE 3 -4\nSCAN FAIL\nsite 2\nCONT FAIL\nBIN 6\nDone"])
+    == [
+      Record {
+        die: Die { lot: "A", wafer: "7", x: 3, y: -4 },
+        location: at(4),
+        outcome: :complete([1, 0], 6),
+      },
+    ]
+}
+
+test "failures and flaws don't carry over to the next die" {
+  expect outcomes("DIE 0 0\nCONT FAIL\nNEW FAIL\nBIN 9\nDIE 0 1\nCONT PASS\nBIN 1")
+    == [:flawed(:unknown_test, at(3)), :complete([], 1)]
+}
+
+test "a test that fails and then passes has still failed" {
+  expect outcomes("DIE 0 0\nCONT FAIL\nCONT PASS\nBIN 1") == [:complete([0], 1)]
+}
+
+test "a lot and a wafer last until they're replaced or the log ends" {
+  records =
+    scan(["WAFER 1\nLOT A\nDIE 0 0\nBIN 1\n\u{feff}WAFER 2\nDIE 0 0\nBIN 1", "DIE 0 0\nBIN 1"])
+  expect records.map(record => "{record.die.lot}/{record.die.wafer}") == ["A/1", "A/2", "/"]
+  expect records[2].location == Location { log: 1, line: 1 }
+}
+
+test "a record that's cut short has no bin" {
+  next = each("", "DIE 0 1\nBIN 1", "WAFER 2", "LOT B")
+  expect outcomes("DIE 0 0\nCONT FAIL\n{next}")[0] == :flawed(:no_bin, at(1))
+}
+
+test "a record keeps its first flaw" {
+  expect outcomes("DIE 0 0\nCONT\nNEW FAIL") == [:flawed(:no_result, at(2))]
+}
+
+test "a failure or a bin that belongs to no die is refused" {
+  stray = each("CONT FAIL", "NEW FAIL", "CONT PASS FAIL", "BIN 1")
+  expect scan(["DIE 0 0\nBIN 1\n{stray}"]) fails BadLog { line: some(3), .. }
+  expect scan(["DIE 0 0", stray]) fails BadLog { line: some(1), .. }
+  expect scan(["DIE 0 0\n{each("WAFER", "LOT")} 2\n{stray}"]) fails BadLog { line: some(3), .. }
+}
+
+test "a header may name a test" {
+  expect outcomes("Limits for CONT\nDIE 0 0\nBIN 1") == [:complete([], 1)]
+}
+
+test "a malformed line, or a log with no dies, is refused" {
+  expect scan(["\nDIE 3"]) fails BadLog { line: some(2), .. }
+  expect scan(["DIE 0 0\nBIN 1", each("", "LOT A")]) fails BadLog { line: none, .. }
+}
