@@ -1,0 +1,53 @@
+// Reads the engineer's test list: a CSV file with the columns `test` and `bin`, in execution order.
+pub module
+
+import csv
+import model { Bin, Test }
+import ./lines { is_reserved }
+
+pub data BadTestList { line: Size, message: Text }
+
+pub fn parse(text: Str) -> List<Test> fails BadTestList {
+  read_rows(text) catch csv.ParseError(e) {
+    fail BadTestList { line: e.line, message: "{e.kind.message()}" }
+  }
+}
+
+fn read_rows(text: Str) -> List<Test> {
+  var rows = csv.named_reader(text, ',')
+  rows.rename_columns(name => name.trim().lower_ascii())
+  (some(name_column), some(bin_column)) = (rows.names.find("test"), rows.names.find("bin"))
+    else fail BadTestList { line: 1, message: "expected a header with the columns test and bin" }
+
+  var tests = List<Test>(), seen = Set<Text>()
+  while rows.next() {
+    name = rows.row[name_column].trim()
+    if problem_with_name(name, seen) is some(message) {
+      fail BadTestList { line: rows.line, message }
+    }
+
+    fail_bin = parse_bin(rows.row[bin_column]) else fail BadTestList {
+      line: rows.line,
+      message: "the bin isn't a whole number of 0 or more",
+    }
+
+    seen.add(name)
+    tests.push(Test { name, fail_bin })
+  }
+
+  tests
+}
+
+fn problem_with_name(name: Str, seen: Set<Text>) -> Text? {
+  if name.is_empty() { return "the test has no name" }
+  if name.has('\n') { return "the test's name has a line break" }
+  if is_reserved(name) {
+    return "{name} is a keyword in datalogs, so it can't name a test"
+  }
+
+  // A log wouldn't say which of the two had failed.
+  if seen.has(name) { return "{name} is listed twice" }
+  none
+}
+
+fn parse_bin(cell: Str) -> Bin? { Bin.of(try cell.trim().to_int()) }
