@@ -77,3 +77,105 @@ test "a report that can't be written exits with 3" with scenarios {
     expect process.wait_for_exit(1m) == 3
   })
 }
+
+// The rows are in program order. Few names and places are used, so that they often collide.
+table SampleTest | text: Str     | fail_bin: Int? {
+  cont           | "CONT"        | 9
+  leak           | "VDD_LEAK"    | 4
+  leak_hi        | "VDD_LEAK_HI" | 5
+  unlisted       | "VDD_LEAK_LO" | none
+}
+
+type Coordinate = Int where -1 <= it <= 1
+type SampleBin = Int where it is 1 | 4 | 5 | 9
+
+data SampleDie {
+  on_second_wafer: Bool,
+  x: Coordinate,
+  y: Coordinate,
+  runs: List<(SampleTest, Bool)>,  // each test that was run, and whether it passed
+  logged_bin: SampleBin?,
+}
+
+fn SampleDie.wafer(self) -> Int {
+  if @on_second_wafer { 2 } else { 1 }
+}
+
+fn SampleDie.label(self) -> Text { "- {@wafer()} {@x} {@y}" }
+fn SampleDie.failed(self, test: SampleTest) -> Bool { @runs.has((test, false)) }
+
+fn SampleDie.logged(self) -> Text {
+  var text = "WAFER {@wafer()}\nDIE X={@x} Y={@y}\n"
+  for (test, passed) in @runs {
+    text.add("  10 {test.text} 1.5 uA {if passed { "PASS" } else { "FAIL" }}\n")
+  }
+
+  if @logged_bin is some(bin) { text.add("BIN {bin}\n") }
+  text
+}
+
+// The die's section and row as SPEC.md words the rules, or none if it isn't to be listed.
+fn expected_finding(die: SampleDie, lot: [SampleDie]) -> (Text, Text)? {
+  if lot.count(other => other.label() == die.label()) > 1 { return ("Duplicate", die.label()) }
+  if die.failed(:unlisted) {
+    return ("Unchecked", "{die.label()} the failing test isn't in the test list")
+  }
+
+  logged = die.logged_bin else return ("Unchecked", "{die.label()} the record has no BIN line")
+  for test in SampleTest.all {
+    if die.failed(test) and test.fail_bin is some(bin) {
+      if bin == logged { return none }
+      return ("Misbinned", "{die.label()} {logged} {bin} {test.text}")
+    }
+  }
+
+  if logged == 1 { none } else { ("Misbinned", "{die.label()} {logged} 1 (no failure)") }
+}
+
+// The report's rows with their sections, without the padding and the line numbers.
+fn findings_in(printed: Str) -> List<(Text, Text)> {
+  var findings = List<(Text, Text)>()
+  for block in printed.split_text("\n\n") {
+    lines = block.lines()
+    [title, _heading, ..] = lines else continue
+    for row in lines[2..] {
+      findings.push((title, row.words().filter(word => not word.starts_with("-:")).join(" ")))
+    }
+  }
+
+  findings
+}
+
+test "the report agrees with a plain model" (first: SampleDie, rest: List<SampleDie>)
+    with scenarios {
+  lot = [first] + rest
+  var expected = List<(Text, Text)>()
+  for die in lot {
+    if expected_finding(die, lot) is some(finding) { expected.push_unique(finding) }
+  }
+
+  with_tool(() => {
+    ran = run_command("--tests tests.csv -", input: lot.map(die => die.logged()).join(""))
+    expect findings_in(ran.stdout).sorted() == expected.sorted()
+    expect ran.exit_code == if expected.is_empty() { 0 } else { 1 }
+  })
+}
+
+// Changes one byte of a valid log, or cuts the log there.
+test "a damaged log is audited or refused, without a panic" (position: u16, new_byte: u8?) {
+  var log = copy "LOT A\nWAFER 1\nDIE X=0 Y=-1\nCONT PASS\nCONT FAIL\nBIN 9\nDIE 0 1\nBIN 2\n".bytes
+  at = Int(position) % log.size
+  if new_byte is some(byte) { log[at] = byte } else { log.truncate(at) }
+
+  program = Program { tests: test_list.parse("test,bin\nCONT,9"), pass_bin: 1 }
+  var scanner = datalog.Scanner.new(program) else panic("the names are valid")
+  {
+    for line in log.split('\n') { scanner.add_line(line) }
+    scanner.end_log()
+  } catch datalog.BadLog(_) {
+    return
+  }
+
+  expect report.render(program, audit.verdicts(program, scanner.records), ["log"])
+    .ends_with(" unchecked\n")
+}
