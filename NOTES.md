@@ -20,3 +20,15 @@
 4. No die appears in the report more than once. A die that was logged twice is listed as a
    duplicate, and as nothing else.
 5. A die is never called correct when its record is cut short or has a failure that can't be placed.
+
+## Other rules
+- Lot and wafer ids are compared as text, so wafers `7` and `07` differ. Coordinates and bins are
+  compared as numbers, and a bin is 0 or more.
+- Dies with no LOT or WAFER line are all in one unnamed lot or wafer, shown as `-`, across all logs.
+- LOT, WAFER, DIE and BIN count only in capitals, and only at the start of a line.
+- A test that fails and later passes within one record has still failed.
+- A test that isn't in the list is ignored if it passes.
+- An unchecked die is shown with the first problem in its record.
+- Within each section of the report, dies are in the order in which they were first logged.
+- A test list is refused if a name is repeated, is empty, has a line break, or is exactly a keyword
+  or a result, such as BIN or FAIL. Tests may share a bin, and it may be the pass bin.
