@@ -43,8 +43,13 @@ matches only whole fields, case included. It may span several, as `IDD LOW` does
 any shorter name inside it.
 
 A die is **unchecked** if its record has no `BIN` line, a failing line that names no listed test or
-several, a listed test with no result, or a line with both results. A malformed `LOT`, `WAFER`,
-`DIE` or `BIN` line, a `FAIL` or `BIN` outside a record, or a log with no dies stops the audit.
+several, a listed test with no result, or a line with both results. So is one whose record mentions
+a failure in some other way, as `NEW_T FAILED` and `[VDD_LEAK] [FAIL]` do. On a line with no result,
+the letters `fail` are enough for that, in any case. On a line that passes, it takes the word `fail`
+or `failed` outside a listed name, so `FAIL_COUNT=0 PASS` still passes.
+
+A malformed `LOT`, `WAFER`, `DIE` or `BIN` line, a `FAIL` or `BIN` outside a record, or a log with
+no dies stops the audit.
 
 ## What's proved
 These hold for the records that were read from the logs:

@@ -40,6 +40,22 @@ test "findings from several logs exit with 1" with scenarios {
   })
 }
 
+test "a die whose failure can't be read isn't called correct" with scenarios {
+  line = each("NEW_T FAILED", "[VDD_LEAK] [FAIL]")
+  stdout = """
+    Unchecked
+    Lot  Wafer  X  Y  Reason                                                     Where
+    -    -      0  0  the line mentions a failure, but its result can't be read  -:2
+
+    1 die: 0 correct, 0 misbinned, 0 duplicate, 1 unchecked
+
+    """
+  with_tool(() => {
+    expect run_command("--tests tests.csv -", input: "DIE 0 0\n{line}\nBIN 1\n")
+      == CommandResult { exit_code: 1, stdout }
+  })
+}
+
 test "the pass bin can be chosen" with scenarios {
   with_tool(() => {
     expect run_command("--tests tests.csv --pass-bin 0 -", input: "DIE 0 0\nBIN 0").exit_code == 0

@@ -23,6 +23,7 @@ pub table Flaw | message: Str {
   unknown_test | "the failing test isn't in the test list"
   many_tests   | "the failing line names more than one test"
   no_result    | "the test has neither PASS nor FAIL"
+  unread_fail  | "the line mentions a failure, but its result can't be read"
   both_results | "the line has both PASS and FAIL"
 }
 

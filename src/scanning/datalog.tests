@@ -61,6 +61,10 @@ test "a header may name a test" {
   expect outcomes("Limits for CONT\nDIE 0 0\nBIN 1") == [:complete([], 1)]
 }
 
+test "a header or a footer may mention failures" {
+  expect outcomes("Stop on failure\nDIE 0 0\nBIN 1\nFailed dies: 0") == [:complete([], 1)]
+}
+
 test "a malformed line, or a log with no dies, is refused" {
   expect scan(["\nDIE 3"]) fails BadLog { line: some(2), .. }
   expect scan(["DIE 0 0\nBIN 1", each("", "LOT A")]) fails BadLog { line: none, .. }

@@ -63,7 +63,7 @@ pub fn Vocabulary.classify(self, whole_line: [u8]) -> Line {
     if not found.any(each => each.start == 0) { fail keyword }
   }
 
-  @classify_result(found)
+  @classify_result(line, found)
 }
 
 fn parse_after(keyword: Keyword, rest: [u8]) -> Line? {
@@ -77,7 +77,7 @@ fn parse_after(keyword: Keyword, rest: [u8]) -> Line? {
   }
 }
 
-fn Vocabulary.classify_result(self, found: [Match]) -> Line {
+fn Vocabulary.classify_result(self, line: [u8], found: [Match]) -> Line {
   var says_pass = false, says_fail = false, named: TestIndex? = none, names_many = false
   for each in found {
     match @terms[each.index] {
@@ -91,10 +91,36 @@ fn Vocabulary.classify_result(self, found: [Match]) -> Line {
   }
 
   if not says_fail {
-    return if says_pass or named is none { :other } else { :unclear(:no_result, says_fail) }
+    if named is not none and not says_pass { return :unclear(:no_result, says_fail) }
+
+    // A line that passes needs a clearer sign, since it may have a field such as FAIL_COUNT=0.
+    may_have_failed = if says_pass { has_fail_word(line, found) } else { mentions_fail(line) }
+    return if may_have_failed { :unclear(:unread_fail, says_fail) } else { :other }
   }
 
   if says_pass { return :unclear(:both_results, says_fail) }
   if names_many { return :unclear(:many_tests, says_fail) }
   :failure(named else return :unclear(:unknown_test, says_fail))
+}
+
+// Whether the letters "fail" are anywhere in the line, in any case.
+fn mentions_fail(line: [u8]) -> Bool {
+  any at in 0..line.size { line[at..].starts_with_no_case_ascii("fail") }
+}
+
+const letter_f = ascii_set("Ff")
+const word_letters = ascii_set_where(c => c is 'A'..='Z' | 'a'..='z' | '0'..='9' | '_')
+
+// Whether the line has the word "fail" or "failed", in any case, outside the names that were found.
+fn has_fail_word(line: [u8], found: [Match]) -> Bool {
+  first = line.find_in(letter_f) else return false
+  any at in first..line.size {
+    is_fail_word_at(line, at) and not found.any(name => name.start <= at < name.end)
+  }
+}
+
+fn is_fail_word_at(line: [u8], at: Size) -> Bool {
+  if at > 0 and word_letters.has(line[at - 1]) { return false }
+  word = line[at..line.skip(at, word_letters)]
+  word.equals_no_case_ascii("fail") or word.equals_no_case_ascii("failed")
 }

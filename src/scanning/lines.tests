@@ -46,3 +46,17 @@ test "a result that can't be placed is unclear" {
   expect classify("VDD_LEAK PASS FAIL") == :unclear(:both_results, true)
   expect classify(each("VDD_LEAK 3uA", "VDD_LEAK *F*", "FAIL SAFE")) == :unclear(:no_result, false)
 }
+
+test "a failure that's written some other way is unclear" {
+  line = each("NEW_T FAILED", "[VDD_LEAK] [FAIL]", "NEW_T *fAiL*", "NEW_T HARD_FAIL", "Failure")
+  expect classify(line) == :unclear(:unread_fail, false)
+}
+
+test "PASS doesn't hide the word FAIL or FAILED" {
+  line = each("VDD_LEAK FAILED pass=2", "pass 2 [NEW_T] [Fail]", "FAIL SAFE PASS (failed)")
+  expect classify(line) == :unclear(:unread_fail, false)
+}
+
+test "a passing line may have those letters in a longer word" {
+  expect classify(each("FAILSAFE PASS", "VDD_LEAK fail_count=0 PASS", "NO_FAIL PASS")) == :other
+}
