@@ -52,15 +52,15 @@ pub fn Vocabulary.new(program: Program) -> Vocabulary? {
   }
 }
 
-pub fn Vocabulary.classify(self, whole_line: [u8]) -> Line {
-  line = whole_line[whole_line.skip(0, separators)..]
+pub fn Vocabulary.classify(self, line: [u8]) -> Line {
   found = @finder.find_all(line)
-  word_end = line.find_in(separators) else line.size
-  if Keyword.all.first_where(each => each.spelling.bytes == line[..word_end]) is some(keyword) {
-    if parse_after(keyword, line[word_end..]) is some(parsed) { return parsed }
+  start = line.skip(0, separators)
+  end = start + line[start..].find_in_or_end(separators)
+  if Keyword.all.first_where(each => each.spelling.bytes == line[start..end]) is some(keyword) {
+    if parse_after(keyword, line[end..]) is some(parsed) { return parsed }
 
-    // The keyword may be the start of a test's name, such as "DIE ID".
-    if not found.any(each => each.start == 0) { fail keyword }
+    // The keyword may be part of a test's name, such as "DIE ID".
+    if not found.any(name => name.start <= start < name.end) { fail keyword }
   }
 
   @classify_result(line, found)

@@ -1,7 +1,7 @@
 import model { Test }
 
 fn classify(line: [u8]) -> Line {
-  names: List<Text> = ["VDD_LEAK", "VDD_LEAK_HI", "DIE X", "FAIL SAFE"]
+  names: List<Text> = ["VDD_LEAK", "VDD_LEAK_HI", "DIE X", "FAIL SAFE", ":VDD_LEAK", ":BIN ID"]
   program = Program { tests: names.map(name => Test { name, fail_bin: 5 }), pass_bin: 1 }
   vocabulary = Vocabulary.new(program) else panic("the names are valid")
   vocabulary.classify(line)
@@ -59,4 +59,9 @@ test "PASS doesn't hide the word FAIL or FAILED" {
 
 test "a passing line may have those letters in a longer word" {
   expect classify(each("FAILSAFE PASS", "VDD_LEAK fail_count=0 PASS", "NO_FAIL PASS")) == :other
+}
+
+test "the longest name wins at the start of a line, even if it begins with a separator" {
+  expect classify(each(":VDD_LEAK FAIL", " :VDD_LEAK FAIL", "7 :VDD_LEAK FAIL")) == :failure(4)
+  expect classify(each(":BIN ID FAIL", "  :BIN ID FAIL")) == :failure(5)
 }
