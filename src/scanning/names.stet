@@ -5,35 +5,136 @@ import extra/multi_search { Match, Searcher }
 // VDD_LEAK.HI or VDD_LEAK[3] either.
 pub const separators = ascii_set(" \t\r,;:=|\"")
 
-pub type Finder { searcher: Searcher }
+// The separators as README.md lists them, apart from the set that the code uses.
+pub spec fn is_separator(byte: u8) -> Bool {
+  byte is ' ' | '\t' | '\r' | ',' | ';' | ':' | '=' | '|' | '"'
+}
+
+// Whether the line has the match's name at the match's place, and not as part of a longer word.
+pub spec fn is_whole_name(found: Match, names: [Text], line: [u8]) -> Bool {
+  0 <= found.index < names.size
+    and 0 <= found.start < found.end <= line.size
+    and line[found.start..found.end] == names[found.index].bytes
+    and (found.start == 0 or is_separator(line[found.start - 1]))
+    and (found.end == line.size or is_separator(line[found.end]))
+}
+
+spec fn is_within(inner: Match, outer: Match) -> Bool {
+  outer.start <= inner.start and inner.end <= outer.end
+}
+
+// Whether the matches run from left to right, with none inside another.
+spec fn is_left_to_right(matches: [Match]) -> Bool {
+  every j in 0..matches.size {
+    every i in 0..j {
+      matches[i].start < matches[j].start and matches[i].end < matches[j].end
+    }
+  }
+}
+
+// The search misses nothing, and reports matches in the order in which they end. multi_search
+// promises that but doesn't prove it, so names.tests tests it.
+spec fn is_full_search(matches: [Match], names: [Text], line: [u8]) -> Bool {
+  (every name: Match {
+    if is_whole_name(name, names, line) { matches.has(name) }
+  }) and is_in_order_of_end(matches)
+}
+
+spec fn is_in_order_of_end(matches: [Match]) -> Bool {
+  every j in 0..matches.size {
+    every i in 0..j { matches[i].end <= matches[j].end }
+  }
+}
+
+pub type Finder { pub readonly names: List<Text>, searcher: Searcher }
 
 // Returns none if a name is empty, or if the names are too large to search for.
 pub fn Finder.new(names: [Text]) -> Finder? {
+  claim if result is some(finder) { finder.names == names }
+
   // With `:longest`, a long name that's only part of a word would hide a shorter one that's whole,
   // as "IDD LOW" would hide "IDD" in "IDD LOWER".
   needles = names.map(name => name.bytes)
-  Finder { searcher: try multi_search.compile(needles, :overlapping, ignore_case: false) }
-}
-
-fn is_whole(line: [u8], found: Match) -> Bool {
-  (found.start == 0 or separators.has(line[found.start - 1]))
-    and (found.end == line.size or separators.has(line[found.end]))
-}
-
-// Adds a match that ends no earlier than any in `kept`, and keeps none that's inside another.
-fn keep_longest(edit kept: List<Match>, found: Match) {
-  while kept.last() is some(last) and found.start <= last.start { _ = kept.pop() }
-  if kept.last() is some(last) and found.end == last.end { return }
-  kept.push(found)
+  Finder { names, searcher: try multi_search.compile(needles, :overlapping, ignore_case: false) }
 }
 
 // Returns, from left to right, each whole name that isn't inside a longer whole one.
 pub fn Finder.find_all(self, line: [u8]) -> List<Match> {
-  var kept = List<Match>()
+  // A name matches only in full.
+  claim every found in result { is_whole_name(found, @names, line) }
+
+  // The longest name wins. No whole name is missed unless it's inside a match, and no match is
+  // inside a longer whole name.
+  claim if @whole_names(line) returns all and is_full_search(all, @names, line) {
+    is_left_to_right(result) and every name: Match {
+      if is_whole_name(name, @names, line) {
+        result.any(found => is_within(name, found)) and every found in result {
+          if is_within(found, name) { is_within(name, found) }
+        }
+      }
+    }
+  }
+
+  var matches = @whole_names(line)
+  drop_nested(edit matches)
+  matches
+}
+
+fn Finder.whole_names(self, line: [u8]) -> List<Match> {
+  claim every found in result { is_whole_name(found, @names, line) }
+
+  var whole = List<Match>()
   @searcher.each_end(line, (end, index) => {
+    invariant every each in whole { is_whole_name(each, @names, line) }
+
     found = Match { start: end - @searcher.needle_size(index), end, index }
-    if is_whole(line, found) { keep_longest(edit kept, found) }
+    if @is_whole(line, found) { whole.push(found) }
   })
 
-  kept
+  whole
+}
+
+// The search isn't proved, so this compares the name itself too.
+fn Finder.is_whole(self, line: [u8], found: Match) -> Bool {
+  claim result == is_whole_name(found, @names, line)
+
+  (found.start == 0 or separators.has(line[found.start - 1]))
+    and (found.end == line.size or separators.has(line[found.end]))
+    and found.start < found.end
+    and line[found.start..found.end] == @names[found.index].bytes
+}
+
+// Removes each match that's inside another. It works in place, since it runs for every line.
+fn drop_nested(edit matches: List<Match>) {
+  claim every kept in matches { (old matches).has(kept) }
+  claim if is_in_order_of_end(old matches) {
+    is_left_to_right(matches)
+      and every found in old matches { matches.any(kept => is_within(found, kept)) }
+  }
+
+  spec all = matches
+  var count: Size = 0
+  for at in 0..matches.size {
+    invariant count <= at and matches.size == all.size and matches[at..] == all[at..]
+    invariant every kept in matches[..count] { all[..at].has(kept) }
+    invariant if is_in_order_of_end(all) {
+      is_left_to_right(matches[..count])
+        and every found in all[..at] { matches[..count].any(kept => is_within(found, kept)) }
+    }
+
+    found = matches[at]
+    spec count_before = count
+    while count > 0 and found.start <= matches[count - 1].start {
+      invariant count <= count_before
+      invariant every i in count..count_before { found.start <= matches[i].start }
+
+      count -= 1
+    }
+
+    if count > 0 and found.end == matches[count - 1].end { continue }
+    matches[count] = found
+    count += 1
+  }
+
+  matches.truncate(count)
 }

@@ -54,3 +54,86 @@ test "every short line agrees with a search of every span" {
     for line in lines { expect found_in(line, names) == found_slowly(line, names) }
   }
 }
+
+fn is_listed_separator(byte: u8) -> Bool { " \t\r,;:=|\"".bytes.has(byte) }
+
+test "no other byte ends a name" {
+  finder = Finder.new(["SCAN"]) else panic("the names are valid")
+  for number in 0..256 {
+    byte = u8(number)
+    expected = if is_listed_separator(byte) { 1 } else { 0 }
+    expect finder.find_all(concat([[byte], "SCAN"])).size == expected
+    expect finder.find_all(concat(["SCAN", [byte]])).size == expected
+  }
+}
+
+// Tries every name at every place, in the order in which they would end.
+fn whole_names_slowly(line: [u8], names: [Text]) -> List<Match> {
+  var matches = List<Match>()
+  for end in 0..=line.size {
+    if line.get(end) is some(after) and not is_listed_separator(after) { continue }
+    for index, name in names {
+      start = end - name.size
+      if line.get(start - 1) is some(before) and not is_listed_separator(before) { continue }
+      if line[..end].ends_with(name) { matches.push(Match { start, end, index }) }
+    }
+  }
+
+  matches
+}
+
+fn expect_slow_answers(finder: Finder, line: [u8]) {
+  whole = whole_names_slowly(line, finder.names)
+
+  // This is what the proof of `find_all` takes on trust.
+  searched = finder.whole_names(line)
+  expect searched.is_sorted_by(found => found.end)
+  expect searched.sorted_by(found => (found.end, found.index)) == whole
+
+  expect finder.find_all(line) == whole.filter(found => {
+    whole.count(other => other.start <= found.start and found.end <= other.end) == 1
+  })
+}
+
+test "every short line agrees with a slow search, with any separator in it and in the names" {
+  mark = each(" ", "\t", "\r", ",", ";", ":", "=", "|", "\"")
+  names: List<Text> = ["A", "AA", "A_A", "A{mark}A", "A{mark}A{mark}A", "{mark}A", "A{mark}", mark]
+  finder = Finder.new(names) else panic("the names are valid")
+
+  var lines: List<Text> = [""]
+  for _ in 0..5 {
+    lines = lines.flat_map(line => ["{line}A", "{line}_", "{line} ", "{line}{mark}"])
+    for line in lines { expect_slow_answers(finder, line) }
+  }
+}
+
+// Few pieces are used, so that names often overlap.
+table Piece | text: Str {
+  a         | "A"
+  b         | "B"
+  micro     | "µ"
+  space     | " "
+  comma     | ","
+  quote     | "\""
+}
+
+type Spelling = List<Piece> where 1 <= it.size <= 4
+
+fn spell(pieces: [Piece]) -> Text { pieces.map(piece => piece.text).join("") }
+
+test "any names agree with a slow search" (
+  spellings: List<Spelling>,
+  parts: List<(u8, Piece)>,
+  has_many_names: Bool,
+) {
+  var names: List<Text> = ["A"]
+  for spelling in spellings { names.push_unique(spell(spelling)) }
+
+  // multi_search builds other tables for more than 64 names.
+  if has_many_names {
+    for size in 1..=70 { names.push_unique("B".repeat(size)) }
+  }
+
+  line = parts.map(((pick, piece)) => "{names[Int(pick) % names.size]}{piece.text}").join("")
+  expect_slow_answers(Finder.new(names) else panic("the names are valid"), line)
+}
