@@ -1,7 +1,9 @@
 // Works out what one line of a datalog says.
+part lines_spec
+
 import model { Bin, Flaw, Program, TestIndex }
 import extra/multi_search { Match }
-import ./names { Finder, separators }
+import ./names { Finder, is_separator, is_whole_name, separators }
 
 pub type Line =
   | lot(Text)
@@ -40,11 +42,21 @@ pub fn is_reserved(word: Str) -> Bool {
 // Results and test names are found in one search, so that a test called "FAIL SAFE" wins over the
 // result inside it. `terms` has the meaning of each of the finder's names.
 pub type Vocabulary { finder: Finder, terms: List<Term> }
+  claim @terms.size == @finder.names.size
 
 // Returns none if a test's name is empty, or if the names are too large to search for.
 pub fn Vocabulary.new(program: Program) -> Vocabulary? {
+  claim if result is some(vocabulary) { vocabulary.is_for(program) }
+
   var entries = copy result_words
-  for index, test in program.tests { entries.push((test.name, :test(index))) }
+  for index, test in program.tests {
+    invariant entries.size == result_words.size + index and result_words.is_prefix_of(entries)
+    invariant every done in 0..index {
+      entries[result_words.size + done] == (program.tests[done].name, :test(done))
+    }
+
+    entries.push((test.name, :test(index)))
+  }
 
   Vocabulary {
     finder: try Finder.new(entries.map(entry => entry.0)),
@@ -53,6 +65,35 @@ pub fn Vocabulary.new(program: Program) -> Vocabulary? {
 }
 
 pub fn Vocabulary.classify(self, line: [u8]) -> Line {
+  // Only a line that begins with a keyword is read as that keyword's, or refused.
+  claim if succeeds and keyword_of(result) is some(keyword) {
+    first_field(line) == keyword.spelling.bytes
+  }
+
+  claim if fails {
+    Keyword.all.any(keyword => first_field(line) == keyword.spelling.bytes)
+  }
+
+  // Such a line is never read as anything else, unless the keyword is part of a test's name.
+  claim every keyword: Keyword {
+    if succeeds and first_field(line) == keyword.spelling.bytes {
+      keyword_of(result) == keyword or any name: Match {
+        is_whole_name(name, @finder.names, line)
+          and name.start <= line.skip(0, separators) < name.end
+      }
+    }
+  }
+
+  claim if succeeds and keyword_of(result) is none {
+    @is_reading_of(result, line, @finder.find_all(line))
+  }
+
+  // The harms to rule out, whatever the search finds: a failure is skipped, or is made up.
+  claim if succeeds and result is :other and has_letters_fail(line) { @spells_out(line, :pass) }
+  claim if succeeds and result is :failure(test) {
+    @spells_out(line, :test(test)) and @spells_out(line, :failed)
+  }
+
   found = @finder.find_all(line)
   start = line.skip(0, separators)
   end = start + line[start..].find_in_or_end(separators)
@@ -78,8 +119,20 @@ fn parse_after(keyword: Keyword, rest: [u8]) -> Line? {
 }
 
 fn Vocabulary.classify_result(self, line: [u8], found: [Match]) -> Line {
+  claim @is_reading_of(result, line, found)
+
   var says_pass = false, says_fail = false, named: TestIndex? = none, names_many = false
-  for each in found {
+  for at, each in found {
+    invariant says_pass == @has_term(found[..at], :pass)
+    invariant says_fail == @has_term(found[..at], :failed)
+    invariant if named is some(test) { @has_term(found[..at], :test(test)) }
+    invariant if names_many { @names_many(found) }
+    invariant every done in found[..at] {
+      if @terms.get(done.index) is some(:test(test)) {
+        named is some(last) and (names_many or last == test)
+      }
+    }
+
     match @terms[each.index] {
       :pass => says_pass = true
       :failed => says_fail = true
@@ -105,6 +158,8 @@ fn Vocabulary.classify_result(self, line: [u8], found: [Match]) -> Line {
 
 // Whether the letters "fail" are anywhere in the line, in any case.
 fn mentions_fail(line: [u8]) -> Bool {
+  claim result == has_letters_fail(line)
+
   any at in 0..line.size { line[at..].starts_with_no_case_ascii("fail") }
 }
 
@@ -113,6 +168,8 @@ const word_letters = ascii_set_where(c => c is 'A'..='Z' | 'a'..='z' | '0'..='9'
 
 // Whether the line has the word "fail" or "failed", in any case, outside the names that were found.
 fn has_fail_word(line: [u8], found: [Match]) -> Bool {
+  claim if result { has_letters_fail(line) }
+
   first = line.find_in(letter_f) else return false
   any at in first..line.size {
     is_fail_word_at(line, at) and not found.any(name => name.start <= at < name.end)

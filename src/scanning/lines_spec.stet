@@ -1,0 +1,85 @@
+// The terms that the claims in lines.stet use.
+part of lines
+
+spec fn is_pass_word(word: Str) -> Bool { word == "PASS" or word == "Pass" or word == "pass" }
+spec fn is_fail_word(word: Str) -> Bool { word == "FAIL" or word == "Fail" or word == "fail" }
+
+// Whether the vocabulary has all of the results and the program's tests, and nothing else.
+pub spec fn Vocabulary.is_for(self, program: Program) -> Bool {
+  (every at, term in @terms { spells(@finder.names.get(at) else "", term, program) })
+    and (every word: Text {
+      if is_pass_word(word) or is_fail_word(word) { @finder.names.has(word) }
+    })
+    and every index in 0..program.tests.size {
+      @terms.any(term => term is :test(test) and test == index)
+    }
+}
+
+spec fn spells(name: Str, term: Term, program: Program) -> Bool {
+  match term {
+    :pass => is_pass_word(name)
+    :failed => is_fail_word(name)
+    :test(index) => program.tests.get(index) is some(test) and test.name == name
+  }
+}
+
+// The first run of bytes that aren't separators.
+spec fn first_field(line: [u8]) -> [u8] {
+  rest = line[line.find_where(byte => not is_separator(byte)) else line.size..]
+  rest[..rest.find_where(byte => is_separator(byte)) else rest.size]
+}
+
+spec fn keyword_of(line: Line) -> Keyword? {
+  match line {
+    :lot(_) => :lot
+    :wafer(_) => :wafer
+    :die(_, _) => :die
+    :bin(_) => :bin
+    :failure(_) | :unclear(_, _) | :other => none
+  }
+}
+
+spec fn Vocabulary.has_term(self, found: [Match], term: Term) -> Bool {
+  found.any(each => @terms.get(each.index) == term)
+}
+
+spec fn Vocabulary.names_many(self, found: [Match]) -> Bool {
+  any first in found {
+    @terms.get(first.index) is some(:test(one))
+      and found.any(second => @terms.get(second.index) is some(:test(other)) and one != other)
+  }
+}
+
+// Whether `reading` is right for a line of results in which these names were found.
+spec fn Vocabulary.is_reading_of(self, reading: Line, line: [u8], found: [Match]) -> Bool {
+  says_pass = @has_term(found, :pass)
+  says_fail = @has_term(found, :failed)
+  names_a_test = found.any(each => @terms.get(each.index) is some(:test(_)))
+  names_many = @names_many(found)
+
+  match reading {
+    :failure(test) =>
+      says_fail and not says_pass and @has_term(found, :test(test)) and not names_many
+    :unclear(flaw, is_failing) => is_failing == says_fail and match flaw {
+      :both_results => says_fail and says_pass
+      :many_tests => says_fail and names_many
+      :unknown_test => says_fail and not names_a_test
+      :no_result => names_a_test and not says_fail and not says_pass
+      :unread_fail => not says_fail and has_letters_fail(line)
+      :no_bin => false
+    }
+    :other => not says_fail and (says_pass or not (names_a_test or has_letters_fail(line)))
+    :lot(_) | :wafer(_) | :die(_, _) | :bin(_) => false
+  }
+}
+
+spec fn has_letters_fail(line: [u8]) -> Bool {
+  any at in 0..line.size - 3 { line[at..at + 4].equals_no_case_ascii("fail") }
+}
+
+// Whether the line has a name with this meaning, as whole fields.
+spec fn Vocabulary.spells_out(self, line: [u8], term: Term) -> Bool {
+  any name: Match {
+    is_whole_name(name, @finder.names, line) and @terms.get(name.index) == term
+  }
+}
