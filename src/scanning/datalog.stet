@@ -1,6 +1,8 @@
 // Turns the lines of datalogs into a record for each die that they log.
 pub module
 
+part datalog_spec, proofs/datalog
+
 import model { Bin, Die, Flaw, Location, Outcome, Program, Record, TestIndex }
 import ./lines { Vocabulary }
 
@@ -24,10 +26,28 @@ type Log {
   has_dies: Bool = false,
 }
 
-pub type Scanner { vocabulary: Vocabulary, log: Log, pub readonly records: List<Record> = [] }
+pub type Scanner {
+  vocabulary: Vocabulary,
+  log: Log,
+  pub readonly records: List<Record> = [],
+  pub readonly entries: ProofOnly<List<Entry>> = proof_only([]),  // all that has been read
+}
+  // Each DIE line gives exactly one record, which has the failures or the first flaw that follow
+  // it.
+  claim accounts_for(@records, @log.open, @entries)
+  // No failing line or BIN line is outside a record.
+  claim has_no_strays(@entries)
+  claim (@log.open is not none) == is_in_record(@entries)
+  claim @log.lot == current_lot(@entries) and @log.wafer == current_wafer(@entries)
 
 // Returns none if a test's name is empty, or if the names are too large to search for.
 pub fn Scanner.new(program: Program) -> Scanner? {
+  claim if result is some(scanner) {
+    scanner.vocabulary.is_for(program)
+      and scanner.entries.is_empty()
+      and scanner.log.location == Location { log: 0, line: 0 }
+  }
+
   Scanner {
     vocabulary: try Vocabulary.new(program),
     log: Log { location: Location { log: 0, line: 0 } },
@@ -35,31 +55,44 @@ pub fn Scanner.new(program: Program) -> Scanner? {
 }
 
 pub fn Scanner.add_line(edit self, bytes: [u8]) fails BadLog {
+  claim identical(@vocabulary, old @vocabulary)
+  claim @log.location.log == old @log.location.log
+    and @log.location.line == old @log.location.line + 1
+
+  // A line is refused only if it's malformed, or needs a record and has none.
+  claim if @vocabulary.classify(without_mark(bytes)) returns line {
+    if needs_record(line) and not is_in_record(old @entries) {
+      fails
+    } else {
+      succeeds and @entries == old @entries + [Entry { line, location: @log.location }]
+    }
+  }
+
+  claim if @vocabulary.classify(without_mark(bytes)) fails _ { fails }
+
   @log.location.line += 1
   here = @log.location
-
-  // Logs that were joined into one file can have a byte-order mark where each of them began.
-  line = @vocabulary.classify(bytes.strip_prefix("\u{feff}") else bytes) catch keyword {
+  line = @vocabulary.classify(without_mark(bytes)) catch keyword {
     fail BadLog { line: here.line, message: keyword.expected }
   }
 
   match line {
     :lot(id) => {
-      @close_die(none)
+      close_die(edit @log.open, edit @records, none)
       @log.lot = id
     }
     :wafer(id) => {
-      @close_die(none)
+      close_die(edit @log.open, edit @records, none)
       @log.wafer = id
     }
     :die(x, y) => {
-      @close_die(none)
+      close_die(edit @log.open, edit @records, none)
       @log.open = OpenDie { die: Die { lot: @log.lot, wafer: @log.wafer, x, y }, location: here }
       @log.has_dies = true
     }
     :bin(bin) => {
       if @log.open is none { fail outside_a_die("BIN", here) }
-      @close_die(bin)
+      close_die(edit @log.open, edit @records, bin)
     }
     :failure(test) => {
       edit open = @log.open else fail outside_a_die("FAIL", here)
@@ -72,26 +105,51 @@ pub fn Scanner.add_line(edit self, bytes: [u8]) fails BadLog {
     }
     :other => {}
   }
+
+  spec next = Entry { line, location: here }
+  prove accounts_for(@records, @log.open, @entries + [next]) by {
+    if ends_record(next) {
+      after_ending_entry(old @records, old @log.open, @entries, next, @records, @log.open)
+    } else {
+      after_inner_entry(@records, old @log.open, @entries, next, @log.open)
+    }
+  }
+
+  @entries = proof_only(@entries + [next])
 }
+
+// Logs that were joined into one file can have a byte-order mark where each of them began.
+fn without_mark(line: [u8]) -> [u8] { line.strip_prefix("\u{feff}") else line }
 
 // Any lines that are added after this belong to the next log.
 pub fn Scanner.end_log(edit self) fails BadLog {
+  claim identical(@vocabulary, old @vocabulary)
+  claim if succeeds {
+    @entries == old @entries + [Entry { line: none, location: old @log.location }]
+      and @log.location.log == old @log.location.log + 1
+      and @log.location.line == 0
+      and accounts_for(@records, none, @entries)
+  }
+
   // Otherwise a file in another format would pass as a clean audit.
   if not @log.has_dies { fail BadLog { line: none, message: "no DIE line was found" } }
 
-  @close_die(none)
+  close_die(edit @log.open, edit @records, none)
+  spec last = Entry { line: none, location: @log.location }
+  proof after_ending_entry(old @records, old @log.open, @entries, last, @records, none)
+  @entries = proof_only(@entries + [last])
   @log = Log { location: Location { log: @log.location.log + 1, line: 0 } }
 }
 
-fn Scanner.close_die(edit self, logged_bin: Bin?) {
-  OpenDie { die, location, failures, first_flaw } = @log.open.take() else return
+fn close_die(edit open: OpenDie?, edit records: List<Record>, logged_bin: Bin?) {
+  OpenDie { die, location, failures, first_flaw } = open.take() else return
   outcome: Outcome = match (first_flaw, logged_bin) {
     (some((flaw, flawed_line)), _) => :flawed(flaw, flawed_line)
     (none, none) => :flawed(:no_bin, location)
     (none, some(bin)) => :complete(failures, bin)
   }
 
-  @records.push(Record { die, location, outcome })
+  records.push(Record { die, location, outcome })
 }
 
 fn outside_a_die(word: Str, location: Location) -> BadLog {
