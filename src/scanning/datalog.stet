@@ -131,6 +131,13 @@ pub fn Scanner.end_log(edit self) fails BadLog {
       and accounts_for(@records, none, @entries)
   }
 
+  // The harm to rule out: a line says that a die failed, and its record looks clean.
+  claim if succeeds {
+    every at in 0..@entries.size {
+      if is_trouble(@entries, at) { is_noted(@records, @entries, at) }
+    }
+  }
+
   // Otherwise a file in another format would pass as a clean audit.
   if not @log.has_dies { fail BadLog { line: none, message: "no DIE line was found" } }
 
@@ -139,6 +146,11 @@ pub fn Scanner.end_log(edit self) fails BadLog {
   proof after_ending_entry(old @records, old @log.open, @entries, last, @records, none)
   @entries = proof_only(@entries + [last])
   @log = Log { location: Location { log: @log.location.log + 1, line: 0 } }
+  prove every at in 0..@entries.size {
+    if is_trouble(@entries, at) { is_noted(@records, @entries, at) }
+  } by {
+    trouble_is_noted(@records, @entries, at)
+  }
 }
 
 fn close_die(edit open: OpenDie?, edit records: List<Record>, logged_bin: Bin?) {

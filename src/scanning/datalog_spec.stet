@@ -115,3 +115,28 @@ spec fn has_no_strays(entries: [Entry]) -> Bool {
     if entry.line is some(line) and needs_record(line) { is_in_record(entries[..at]) }
   }
 }
+
+// Whether the entry at `at` says that a die failed, or may have.
+spec fn is_trouble(entries: [Entry], at: Int) -> Bool {
+  0 <= at < entries.size and match entries[at].line {
+    some(:failure(_)) => true
+    some(:unclear(_, says_fail)) => says_fail or is_in_record(entries[..at])
+    else => false
+  }
+}
+
+// Whether the record has the entry among its failures, or else is flawed.
+spec fn takes_note(record: Record, entry: Entry) -> Bool {
+  if record.outcome is :complete(failures, _) {
+    entry.line is some(:failure(test)) and failures.has(test)
+  }
+}
+
+// Whether the entry at `at` is noted in the record of the DIE line that it comes under.
+spec fn is_noted(records: [Record], entries: [Entry], at: Int) -> Bool {
+  any start in 0..at {
+    runs_to(entries, start, at + 1) and records.any(record => {
+      begins_at(record.die, record.location, entries, start) and takes_note(record, entries[at])
+    })
+  }
+}

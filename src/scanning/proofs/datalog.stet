@@ -1,4 +1,5 @@
-// Why the scanner's records still account for its entries after one more.
+// The lemmas behind the scanner's claims. Most show that its records still account for its entries
+// after one more.
 part of datalog
 
 proof fn die_lines_after(entries: [Entry], next: Entry) {
@@ -150,4 +151,48 @@ proof fn after_ending_entry(
   }
 
   if after is some(now) { record_begins(entries, next, now) }
+}
+
+// Where the record that's open after these entries began.
+spec fn open_start(entries: [Entry]) -> Int {
+  claim if is_in_record(entries) {
+    runs_to(entries, result, entries.size) and is_die_line(entries[result])
+  }
+
+  last = entries.last() else return 0
+  if ends_record(last) { entries.size - 1 } else { open_start(entries[..entries.size - 1]) }
+}
+
+proof fn die_line_is_listed(entries: [Entry], start: Int) {
+  require 0 <= start < entries.size, is_die_line(entries[start])
+  claim die_lines(entries).has(start)
+
+  prove range_list(0, entries.size)[start] == start
+}
+
+proof fn body_is_noted(record: Record, body: [Entry], last: Entry, at: Int) {
+  require has_outcome_of(record, body, last), 0 <= at < body.size
+  require body[at].line is some(:failure(_)) | some(:unclear(_, _))
+  claim takes_note(record, body[at])
+}
+
+proof fn trouble_is_noted(records: [Record], entries: [Entry], at: Int) {
+  require accounts_for(records, none, entries), has_no_strays(entries), is_trouble(entries, at)
+  claim is_noted(records, entries, at)
+
+  prove is_in_record(entries[..at])
+
+  start = open_start(entries[..at])
+  prove runs_to(entries, start, at + 1) and is_die_line(entries[start])
+  die_line_is_listed(entries, start)
+  index = die_lines(entries).find(start) else return
+  record = records[index]
+  prove is_record_at(record, entries, start)
+  prove every end in 0..entries.size {
+    if ends_at(record, entries, start, end) { takes_note(record, entries[at]) }
+  } by {
+    body_is_noted(record, entries[start + 1..end], entries[end], at - start - 1)
+  }
+
+  prove takes_note(record, entries[at])
 }
