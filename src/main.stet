@@ -58,12 +58,13 @@ fn read_records(options: Options, program: Program) -> List<Record> {
 fn run(options: Options) -> u8 {
   program = read_program(options)
   verdicts = audit.verdicts(program, read_records(options, program))
-  text = report.render(program, verdicts, options.logs.map(log => "{log.text()}"))
-  io.write_stdout(text) catch e {
+  findings = report.tabulate(program, verdicts, options.logs.map(log => "{log.text()}"))
+  exit_code = if findings.row_count() == 0 { exit_clean } else { exit_findings }
+  io.write_stdout(findings.render()) catch e {
     return report_error(exit_output_lost, "the report is incomplete: {e.unquoted()}")
   }
 
-  if verdicts.all((_, verdict) => verdict is :correct) { exit_clean } else { exit_findings }
+  exit_code
 }
 
 fn report_error(exit_code: u8, message: Str) -> u8 {

@@ -192,6 +192,7 @@ test "a damaged log is audited or refused, without a panic" (position: u16, new_
     return
   }
 
-  expect report.render(program, audit.verdicts(program, scanner.records), ["log"])
+  expect report.tabulate(program, audit.verdicts(program, scanner.records), ["log"])
+    .render()
     .ends_with(" unchecked\n")
 }

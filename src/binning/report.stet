@@ -1,49 +1,96 @@
 // Lays out the verdicts for an engineer to read.
 pub module
 
-import model { Die, Location, Program }
+part report_spec
+
+import model { Die, Location, Program, TestIndex }
 import unicode { Align }
 import ./audit { Verdict }
 
 type Row = List<Text>
 
+// The rows of each section, and the number of dies that need none.
+pub type Report {
+  pub readonly misbinned: List<Row> = [],
+  pub readonly duplicates: List<Row> = [],
+  pub readonly unchecked: List<Row> = [],
+  pub readonly correct: Size = 0,
+}
+
 // `log_names` has a name for each log that a verdict's locations refer to.
-pub fn render(program: Program, verdicts: Map<Die, Verdict>, log_names: [Text]) -> Text {
-  var misbinned = List<Row>(), duplicates = List<Row>(), unchecked = List<Row>(), correct = 0
+pub fn tabulate(program: Program, verdicts: Map<Die, Verdict>, log_names: [Text]) -> Report {
+  // Each die that isn't correct has one row, in its own section, and there are no other rows.
+  claim result.is_report_on(verdicts.entry_list(), program, log_names)
+
+  // Each die is counted once, and no finding is passed over.
+  claim result.correct + result.row_count() == verdicts.size
+  claim (result.row_count() == 0) == every _, verdict in verdicts { verdict is :correct }
+
+  var report = Report {}
   for die, verdict in verdicts {
+    invariant report.is_report_on(
+      verdicts.entry_list()[..verdicts.size - _rest.size()],
+      program,
+      log_names,
+    )
+
     match verdict {
-      :correct => correct += 1
-      :misbinned(logged_bin, derived, location) => {
-        decided_by =
-          derived.deciding_test.map(index => program.tests[index].name) else "(no failure)"
-        where_logged = describe(location, log_names)
-        misbinned.push(row(die, ["{logged_bin}", "{derived.bin}", decided_by, where_logged]))
-      }
-      :duplicate(locations) => {
-        duplicates.push(row(die, [locations.map(each => describe(each, log_names)).join(", ")]))
-      }
-      :unchecked(flaw, location) => {
-        unchecked.push(row(die, [flaw.message, describe(location, log_names)]))
-      }
+      :correct => report.correct += 1
+      :misbinned(_, _, _) => report.misbinned.push(row(die, verdict, program, log_names))
+      :duplicate(_) => report.duplicates.push(row(die, verdict, program, log_names))
+      :unchecked(_, _) => report.unchecked.push(row(die, verdict, program, log_names))
     }
   }
 
-  summary = "{verdicts.size.with_noun("die", "dies")}: {correct.with_commas()} correct, "
-    + "{misbinned.size.with_commas()} misbinned, {duplicates.size.with_commas()} duplicate, "
-    + "{unchecked.size.with_commas()} unchecked\n"
+  report
+}
 
-  section("Misbinned", ["Logged bin", "Correct bin", "Deciding test", "Where"], misbinned)
+pub fn Report.row_count(self) -> Int { @misbinned.size + @duplicates.size + @unchecked.size }
+
+const misbinned_headings: Row = ["Logged bin", "Correct bin", "Deciding test", "Where"]
+
+pub fn Report.render(take self) -> Text {
+  // The rows are printed under their own titles, and the counts are theirs.
+  claim result
+    == section("Misbinned", misbinned_headings, old @misbinned)
+      + section("Duplicate", ["Where"], old @duplicates)
+      + section("Unchecked", ["Reason", "Where"], old @unchecked)
+      + (old self).summary()
+
+  summary = @summary()
+  Report { misbinned, duplicates, unchecked, .. } = take self
+  section("Misbinned", misbinned_headings, misbinned)
     + section("Duplicate", ["Where"], duplicates)
     + section("Unchecked", ["Reason", "Where"], unchecked)
     + summary
+}
+
+fn Report.summary(self) -> Text {
+  claim result.bytes == summary_of(self)
+
+  "{(@correct + @row_count()).with_noun("die", "dies")}: {@correct.with_commas()} correct, "
+    + "{@misbinned.size.with_commas()} misbinned, {@duplicates.size.with_commas()} duplicate, "
+    + "{@unchecked.size.with_commas()} unchecked\n"
 }
 
 fn describe(location: Location, log_names: [Text]) -> Text {
   "{log_names[location.log]}:{location.line}"
 }
 
-fn row(die: Die, take details: List<Text>) -> Row {
+fn row(die: Die, verdict: Verdict, program: Program, log_names: [Text]) -> Row {
+  claim is_row_for(result, die, verdict, program, log_names)
+
   start: Row = [or_dash(die.lot), or_dash(die.wafer), "{die.x}", "{die.y}"]
+  details: Row = match verdict {
+    :correct => []
+    :misbinned(logged_bin, derived, location) => {
+      decided_by = derived.deciding_test.map(index => program.tests[index].name) else "(no failure)"
+      ["{logged_bin}", "{derived.bin}", decided_by, describe(location, log_names)]
+    }
+    :duplicate(locations) => [locations.map(each => describe(each, log_names)).join(", ")]
+    :unchecked(flaw, location) => [flaw.message, describe(location, log_names)]
+  }
+
   start + details
 }
 
@@ -53,6 +100,14 @@ fn or_dash(id: Str) -> Text {
 
 // A section with no rows is left out.
 fn section(title: Str, take detail_headings: List<Text>, take rows: List<Row>) -> Text {
+  claim if (old rows).is_empty() {
+    result == ""
+  } else {
+    any unicode.format_table(cells, _) returned body {
+      cells.size > 0 and cells[1..] == old rows and result == "{title}\n{body}\n"
+    }
+  }
+
   if rows.is_empty() { return "" }
 
   die_headings: Row = ["Lot", "Wafer", "X", "Y"]

@@ -3,7 +3,7 @@ import ./first_fail { Derived }
 
 fn render_all(verdicts: List<(Die, Verdict)>) -> Text {
   tests: List<Test> = [Test { name: "CONT", fail_bin: 9 }, Test { name: "SCAN", fail_bin: 6 }]
-  render(Program { tests, pass_bin: 1 }, Map.of_pairs(verdicts), ["a.log", "b.log"])
+  tabulate(Program { tests, pass_bin: 1 }, Map.of_pairs(verdicts), ["a.log", "b.log"]).render()
 }
 
 fn die(x: Int) -> Die { Die { lot: "A1", wafer: "07", x, y: 2 } }
