@@ -40,6 +40,13 @@ fn read_program(options: Options) -> Program {
 }
 
 fn read_records(options: Options, program: Program) -> List<Record> {
+  // Every log is ended, so that no record is left open, and no refusal is passed over.
+  claim if succeeds {
+    datalog.Scanner.end_log.calls.size == options.logs.size
+      and datalog.Scanner.end_log never failed
+      and datalog.Scanner.add_line never failed
+  }
+
   var scanner = datalog.Scanner.new(program)
     else fail bad_input(options.tests.text(), none, "the test names are too large to search for")
 
@@ -55,10 +62,31 @@ fn read_records(options: Options, program: Program) -> List<Record> {
   scanner.records
 }
 
+fn log_names(options: Options) -> List<Text> { options.logs.map(log => "{log.text()}") }
+
 fn run(options: Options) -> u8 {
+  // What's written is the report on the records that were read.
+  claim before io.write_stdout(text) {
+    last read_program returned program
+      and last read_records returned records
+      and text
+        == report.tabulate(program, audit.verdicts(program, records), log_names(options))
+          .render().bytes
+  }
+
+  // Once it's written, the exit code is 0 if every record is clean, and 1 if any isn't.
+  claim if succeeds { (result == 3) == io.write_stdout failed _ }
+  claim if succeeds and result != 3 {
+    io.write_stdout.calls.size == 1
+      and last read_program returned program
+      and last read_records returned records
+      and result
+        == if every record in records { audit.is_clean(record, program, records) } { 0 } else { 1 }
+  }
+
   program = read_program(options)
   verdicts = audit.verdicts(program, read_records(options, program))
-  findings = report.tabulate(program, verdicts, options.logs.map(log => "{log.text()}"))
+  findings = report.tabulate(program, verdicts, log_names(options))
   exit_code = if findings.row_count() == 0 { exit_clean } else { exit_findings }
   io.write_stdout(findings.render()) catch e {
     return report_error(exit_output_lost, "the report is incomplete: {e.unquoted()}")

@@ -49,6 +49,11 @@ spec fn is_escape(program: Program, record: Record) -> Bool {
   record.outcome is :complete(failures, bin) and failures.size > 0 and bin == program.pass_bin
 }
 
+// Whether the record is its die's only one, is complete, and has the right bin for its failures.
+pub spec fn is_clean(record: Record, program: Program, records: [Record]) -> Bool {
+  records.count(other => other.die == record.die) == 1 and is_verdict_on(:correct, program, record)
+}
+
 // The dies are in the order in which they were first logged.
 pub fn verdicts(program: Program, records: [Record]) -> Map<Die, Verdict> {
   // No die is dropped, and none is made up.
@@ -57,6 +62,9 @@ pub fn verdicts(program: Program, records: [Record]) -> Map<Die, Verdict> {
   claim every die, verdict in result {
     is_verdict_on_all(verdict, program, records.filter(record => record.die == die))
   }
+
+  claim (every _, verdict in result { verdict is :correct })
+    == every record in records { is_clean(record, program, records) }
 
   // The harm to rule out: a die that failed a test is shipped as good, and the audit lets it by.
   claim if program.tests.all(test => test.fail_bin != program.pass_bin) {
