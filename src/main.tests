@@ -196,3 +196,170 @@ test "a damaged log is audited or refused, without a panic" (position: u16, new_
     .render()
     .ends_with(" unchecked\n")
 }
+
+// The test above only makes logs that can be audited, and leaves out where things were logged.
+// Here the lines come in any order, so records are also cut short, and lines fall outside them.
+type SampleLine =
+  | lot(is_second: Bool)
+  | wafer(is_second: Bool)
+  | die(x: Coordinate, y: Coordinate)
+  | bin(SampleBin)
+  | result(SampleTest, passed: Bool)
+  | odd_failure(SampleTest)
+  | comment
+
+fn SampleLine.fields(self) -> List<Text> {
+  match self {
+    :lot(is_second) => ["LOT", if is_second { "B" } else { "A" }]
+    :wafer(is_second) => ["WAFER", if is_second { "07" } else { "7" }]
+    :die(x, y) => ["DIE", "{x}", "{y}"]
+    :bin(bin) => ["BIN", "{bin}"]
+    :result(test, passed) => ["10", test.text, if passed { "Pass" } else { "fail" }]
+    :odd_failure(test) => ["[{test.text}]", "[FAILED]"]
+    :comment => ["site", "2"]
+  }
+}
+
+// `finding` is the section and the end of the row that the die gets if this is its only record.
+data ModelRecord { die: Text, place: Text, finding: (Text, Text)? }
+
+// The finding for the DIE line at `start`, which it works out by reading on from there.
+fn finding_at(log: [SampleLine], start: Size, name: Str, pass_bin: Int) -> (Text, Text)? {
+  var failed = List<SampleTest>()
+  for at in start + 1..log.size {
+    match log[at] {
+      :lot(_) | :wafer(_) | :die(_, _) => break
+      :result(_, true) | :comment => {}
+      :result(:unlisted, false) =>
+        return ("Unchecked", "the failing test isn't in the test list {name}:{at + 1}")
+      :odd_failure(_) => {
+        reason = "the line mentions a failure, but its result can't be read"
+        return ("Unchecked", "{reason} {name}:{at + 1}")
+      }
+      :result(test, false) => failed.push(test)
+      :bin(logged) => {
+        first = failed.min_by(test => Int(test))
+        correct = first?.fail_bin else pass_bin
+        if logged == correct { return none }
+        deciding = first?.text else "(no failure)"
+        return ("Misbinned", "{logged} {correct} {deciding} {name}:{start + 1}")
+      }
+    }
+  }
+
+  ("Unchecked", "the record has no BIN line {name}:{start + 1}")
+}
+
+type Refused { message: Text }
+
+fn model_records(log: [SampleLine], name: Str, pass_bin: Int) -> List<ModelRecord> {
+  var records = List<ModelRecord>(), lot = "-", wafer = "-"
+  for at, line in log {
+    place = "{name}:{at + 1}"
+    opener = log[..at].last_where(each => each is :lot(_) | :wafer(_) | :die(_, _) | :bin(_))
+    if opener is not some(:die(_, _)) and line is :bin(_) | :result(_, false) {
+      word = if line is :bin(_) { "BIN" } else { "FAIL" }
+      fail Refused { message: "{place}: {word} outside a die's record, which runs from DIE to BIN" }
+    }
+
+    if line is :lot(_) { lot = line.fields()[1] }
+    if line is :wafer(_) { wafer = line.fields()[1] }
+    if line is :die(x, y) {
+      finding = finding_at(log, at, name, pass_bin)
+      records.push(ModelRecord { die: "{lot} {wafer} {x} {y}", place, finding })
+    }
+  }
+
+  if records.is_empty() { fail Refused { message: "{name}: no DIE line was found" } }
+  records
+}
+
+// The whole result, with one space between the report's columns.
+fn model_audit(first: [SampleLine], second: [SampleLine], pass_bin: Int) -> CommandResult {
+  records = (
+    model_records(first, "a.log", pass_bin) + model_records(second, "-", pass_bin)
+  ) catch Refused(e) {
+    return refusal(e.message)
+  }
+
+  var findings = List<(Text, Text)>(), correct = 0
+  for die, group in records.group_by(record => record.die) {
+    if group.size > 1 {
+      findings.push(("Duplicate", "{die} {group.map(record => record.place).join(", ")}"))
+    } else if group[0].finding is some((title, details)) {
+      findings.push((title, "{die} {details}"))
+    } else {
+      correct += 1
+    }
+  }
+
+  var stdout = ""
+  var summary = "{(correct + findings.size).with_noun("die", "dies")}: {correct} correct"
+  for (title, headings) in [
+    ("Misbinned", "Logged bin Correct bin Deciding test Where"),
+    ("Duplicate", "Where"),
+    ("Unchecked", "Reason Where"),
+  ] {
+    rows = findings.filter(finding => finding.0 == title).map(finding => finding.1)
+    if rows.size > 0 {
+      stdout.add("{title}\nLot Wafer X Y {headings}\n{rows.join("\n")}\n\n")
+    }
+
+    summary.add(", {rows.size} {title.lower_ascii()}")
+  }
+
+  CommandResult {
+    exit_code: if findings.is_empty() { 0 } else { 1 },
+    stdout: "{stdout}{summary}\n",
+  }
+}
+
+// A run of lines, which is usually a whole record, so that many logs aren't refused.
+type Stretch =
+  | record(x: Coordinate, y: Coordinate, runs: List<(SampleTest, Bool)>, bin: SampleBin)
+  | with_line(x: Coordinate, y: Coordinate, line: SampleLine, bin: SampleBin?)
+  | line(SampleLine)
+
+type SampleLog = List<Stretch> where it.size <= 6
+
+fn lines_of(log: SampleLog) -> List<SampleLine> {
+  var lines = List<SampleLine>()
+  for stretch in log {
+    match stretch {
+      :record(x, y, runs, bin) => {
+        lines.push(:die(x, y))
+        for (test, passed) in runs { lines.push(:result(test, passed)) }
+        lines.push(:bin(bin))
+      }
+      :with_line(x, y, line, bin) => {
+        lines.push(:die(x, y))
+        lines.push(line)
+        if bin is some(logged) { lines.push(:bin(logged)) }
+      }
+      :line(line) => lines.push(line)
+    }
+  }
+
+  lines
+}
+
+test "all that's printed for two logs agrees with a plain model" (
+  first: SampleLog,
+  second: SampleLog,
+  pass_bin: SampleBin,
+  style: u8,
+) with scenarios {
+  marks = [" ", "\t", ",", "; ", ":", "=", " | ", "\",\""]
+  mark = marks[style % 8]
+  line_end = if style % 3 == 0 { "\r\n" } else { "\n" }
+  texts =
+    [first, second].map(log => lines_of(log).map(line => line.fields().join(mark)).join(line_end))
+
+  with_tool(() => {
+    write_file("a.log", texts[0])
+    ran = run_command("--tests tests.csv --pass-bin {pass_bin} a.log -", input: texts[1])
+    stdout = ran.stdout.split('\n').map(line => line.words().list().join(" ")).join("\n")
+    expect CommandResult { ..ran, stdout }
+      == model_audit(lines_of(first), lines_of(second), pass_bin)
+  })
+}
