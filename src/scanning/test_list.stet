@@ -8,8 +8,19 @@ import ./lines { is_reserved }
 pub data BadTestList { line: Size, message: Text }
 
 pub fn parse(text: Str) -> List<Test> fails BadTestList {
+  // A name in a log can only mean one thing.
+  claim if succeeds { has_clear_names(result) }
+
   read_rows(text) catch csv.ParseError(e) {
     fail BadTestList { line: e.line, message: "{e.kind.message()}" }
+  }
+}
+
+spec fn has_clear_names(tests: [Test]) -> Bool {
+  every at, test in tests {
+    test.name != ""
+      and not is_reserved(test.name)
+      and every earlier in tests[..at] { earlier.name != test.name }
   }
 }
 
@@ -21,6 +32,8 @@ fn read_rows(text: Str) -> List<Test> {
 
   var tests = List<Test>(), seen = Set<Text>()
   while rows.next() {
+    invariant has_clear_names(tests) and every test in tests { seen.has(test.name) }
+
     name = rows.row[name_column].trim()
     if problem_with_name(name, seen) is some(message) {
       fail BadTestList { line: rows.line, message }

@@ -19,3 +19,33 @@ test "a bad row is refused, with its line" {
   row = each("SCAN,7", ",7", "FAIL,7", "BIN,7", "\"A\nB\",7", "A,-1", "A,x", "A,", "A", "A,7,7")
   expect parse("test,bin\nSCAN,6\n\n{row}\nCONT,9\n") fails BadTestList { line: 4, .. }
 }
+
+test "no keyword or result can name a test" {
+  name = each("LOT", "WAFER", "DIE", "BIN", "PASS", "Pass", "pass", "FAIL", "Fail", "fail")
+  expect parse("test,bin\n{name},7\n") fails BadTestList { line: 2, .. }
+}
+
+test "any list is read back in order, unless a name is repeated" (
+  rows: List<(u8, Bin)>,
+  is_bin_first: Bool,
+) {
+  var text = if is_bin_first { "bin,test\n" } else { "test,bin\n" }, tests = List<Test>()
+  for (number, fail_bin) in rows {
+    cell = "\"T{number}, \"\"hot\"\"\""
+    text.add(if is_bin_first { "{fail_bin},{cell}\n" } else { "{cell},{fail_bin}\n" })
+
+    name = "T{number}, \"hot\""
+    if tests.any(test => test.name == name) {
+      expect parse(text) fails BadTestList {
+        line: tests.size + 2,
+        message: "{name} is listed twice",
+      }
+
+      return
+    }
+
+    tests.push(Test { name, fail_bin })
+  }
+
+  expect parse(text) == tests
+}
