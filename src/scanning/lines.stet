@@ -76,7 +76,7 @@ pub fn Vocabulary.classify(self, line: [u8]) -> Line {
 
   // Such a line is never read as anything else, unless the keyword is part of a test's name.
   claim every keyword: Keyword {
-    if succeeds and first_field(line) == keyword.spelling.bytes {
+    if succeeds and @finder.is_exact_on(line) and first_field(line) == keyword.spelling.bytes {
       keyword_of(result) == keyword or any name: Match {
         is_whole_name(name, @finder.names, line)
           and name.start <= line.skip(0, separators) < name.end
@@ -88,9 +88,12 @@ pub fn Vocabulary.classify(self, line: [u8]) -> Line {
     @is_reading_of(result, line, @finder.find_all(line))
   }
 
-  // The harms to rule out, whatever the search finds: a failure is skipped, or is made up.
-  claim if succeeds and result is :other and has_letters_fail(line) { @spells_out(line, :pass) }
-  claim if succeeds and result is :failure(test) {
+  // The harms to rule out: a failure is skipped, or is made up.
+  claim if succeeds and @finder.is_exact_on(line) and result is :other and has_letters_fail(line) {
+    @spells_out(line, :pass)
+  }
+
+  claim if succeeds and @finder.is_exact_on(line) and result is :failure(test) {
     @spells_out(line, :test(test)) and @spells_out(line, :failed)
   }
 
@@ -118,7 +121,7 @@ fn parse_after(keyword: Keyword, rest: [u8]) -> Line? {
   }
 }
 
-fn Vocabulary.classify_result(self, line: [u8], found: [Match]) -> Line {
+inline fn Vocabulary.classify_result(self, line: [u8], found: [Match]) -> Line {
   claim @is_reading_of(result, line, found)
 
   var says_pass = false, says_fail = false, named: TestIndex? = none, names_many = false

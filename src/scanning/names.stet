@@ -10,13 +10,18 @@ pub spec fn is_separator(byte: u8) -> Bool {
   byte is ' ' | '\t' | '\r' | ',' | ';' | ':' | '=' | '|' | '"'
 }
 
+// Whether the match has a separator or an end of the line on each side.
+spec fn stands_alone(found: Match, line: [u8]) -> Bool {
+  (found.start == 0 or (line.get(found.start - 1) is some(before) and is_separator(before)))
+    and (found.end == line.size or (line.get(found.end) is some(after) and is_separator(after)))
+}
+
 // Whether the line has the match's name at the match's place, and not as part of a longer word.
 pub spec fn is_whole_name(found: Match, names: [Text], line: [u8]) -> Bool {
   0 <= found.index < names.size
     and 0 <= found.start < found.end <= line.size
     and line[found.start..found.end] == names[found.index].bytes
-    and (found.start == 0 or is_separator(line[found.start - 1]))
-    and (found.end == line.size or is_separator(line[found.end]))
+    and stands_alone(found, line)
 }
 
 spec fn is_within(inner: Match, outer: Match) -> Bool {
@@ -32,12 +37,12 @@ spec fn is_left_to_right(matches: [Match]) -> Bool {
   }
 }
 
-// The search misses nothing, and reports matches in the order in which they end. multi_search
+// The search finds the whole names and nothing else, in the order in which they end. multi_search
 // promises that but doesn't prove it, so names.tests tests it.
-spec fn is_full_search(matches: [Match], names: [Text], line: [u8]) -> Bool {
-  (every name: Match {
-    if is_whole_name(name, names, line) { matches.has(name) }
-  }) and is_in_order_of_end(matches)
+pub spec fn Finder.is_exact_on(self, line: [u8]) -> Bool {
+  matches = @whole_names(line)
+  is_in_order_of_end(matches)
+    and every name: Match { matches.has(name) == is_whole_name(name, @names, line) }
 }
 
 spec fn is_in_order_of_end(matches: [Match]) -> Bool {
@@ -61,11 +66,14 @@ pub fn Finder.new(names: [Text]) -> Finder? {
 // Returns, from left to right, each whole name that isn't inside a longer whole one.
 pub fn Finder.find_all(self, line: [u8]) -> List<Match> {
   // A name matches only in full.
-  claim every found in result { is_whole_name(found, @names, line) }
+  claim every found in result { stands_alone(found, line) }
+  claim if @is_exact_on(line) {
+    every found in result { is_whole_name(found, @names, line) }
+  }
 
   // The longest name wins. No whole name is missed unless it's inside a match, and no match is
   // inside a longer whole name.
-  claim if @whole_names(line) returns all and is_full_search(all, @names, line) {
+  claim if @is_exact_on(line) {
     is_left_to_right(result) and every name: Match {
       if is_whole_name(name, @names, line) {
         result.any(found => is_within(name, found)) and every found in result {
@@ -76,35 +84,41 @@ pub fn Finder.find_all(self, line: [u8]) -> List<Match> {
   }
 
   var matches = @whole_names(line)
-  drop_nested(edit matches)
+  if has_nested(matches) { drop_nested(edit matches) }
   matches
 }
 
 fn Finder.whole_names(self, line: [u8]) -> List<Match> {
-  claim every found in result { is_whole_name(found, @names, line) }
+  claim every found in result { stands_alone(found, line) }
 
   var whole = List<Match>()
   @searcher.each_end(line, (end, index) => {
-    invariant every each in whole { is_whole_name(each, @names, line) }
+    invariant every each in whole { stands_alone(each, line) }
 
     found = Match { start: end - @searcher.needle_size(index), end, index }
-    if @is_whole(line, found) { whole.push(found) }
+    if is_whole(line, found) { whole.push(found) }
   })
 
   whole
 }
 
-// The search isn't proved, so this compares the name itself too.
-fn Finder.is_whole(self, line: [u8], found: Match) -> Bool {
-  claim result == is_whole_name(found, @names, line)
+fn is_whole(line: [u8], found: Match) -> Bool {
+  claim result == stands_alone(found, line)
 
   (found.start == 0 or separators.has(line[found.start - 1]))
     and (found.end == line.size or separators.has(line[found.end]))
-    and found.start < found.end
-    and line[found.start..found.end] == @names[found.index].bytes
 }
 
-// Removes each match that's inside another. It works in place, since it runs for every line.
+// Most lines have no match inside another, and it's quicker to see that than to copy them all.
+fn has_nested(matches: [Match]) -> Bool {
+  claim if not result { is_left_to_right(matches) }
+
+  any at in 1..matches.size {
+    matches[at].start <= matches[at - 1].start or matches[at].end <= matches[at - 1].end
+  }
+}
+
+// Removes each match that's inside another.
 fn drop_nested(edit matches: List<Match>) {
   claim every kept in matches { (old matches).has(kept) }
   claim if is_in_order_of_end(old matches) {
