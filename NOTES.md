@@ -6,10 +6,12 @@
 - **What's the bin of a die that failed a test that isn't in the test list?** A patched program can
   add a test, and its place in the order is then unknown. The auditor doesn't guess. It lists the
   die as unchecked, as it does one whose record has no bin or has a result that it can't read.
-- **How else do testers write a failure?** A line that mentions `fail` and can't be read makes its die
-  unchecked, even a harmless one such as `Failures: 0`. But a line with neither those letters nor a
-  listed name as a field, such as `NEW_T NG` or `[VDD_LEAK] [F]`, looks like a comment and is
+- **How else do testers write a failure?** A line that mentions `fail` and can't be read makes its
+  die unchecked, even a harmless one such as `Failures: 0`. But a line with neither those letters
+  nor a listed name as a field, such as `NEW_T NG` or `[VDD_LEAK] [F]`, looks like a comment and is
   ignored. Rule 5 can't cover those until we know the spellings.
+- **Does every log end with a line break?** One that doesn't is accepted. So a log that's cut off
+  inside its last bin number looks whole, which rule 5 can't cover either.
 - **Which is the pass bin?** Bin 1, unless the engineer names another.
 - **When are two records the same die?** When the lot, the wafer and both coordinates are the same,
   whichever logs they're in. So a deliberate retest is listed as a duplicate too.
@@ -24,6 +26,7 @@
 4. No die appears in the report more than once. A die that was logged twice is listed as a
    duplicate, and as nothing else.
 5. A die is never called correct when its record is cut short or has a failure that can't be placed.
+   README.md lists the cases that the audit can't see.
 
 ## Other rules
 - Lot and wafer ids are compared as text, so wafers `7` and `07` differ. Coordinates and bins are
@@ -31,9 +34,10 @@
 - Dies with no LOT or WAFER line are all in one unnamed lot or wafer, shown as `-`, across all logs.
 - LOT, WAFER, DIE and BIN count only in capitals, and only at the start of a line.
 - A test that fails and later passes within one record has still failed.
-- A test that isn't in the list is ignored if it passes, unless the word `fail` or `failed` is in its
-  name, as in `IO.FAIL`.
-- Outside a record, a line such as `Failed dies: 3` is ignored. Only the result FAIL stops the audit.
+- A test that isn't in the list is ignored if it passes, unless the word `fail` or `failed` is in
+  its name, as in `IO.FAIL`.
+- Outside a record, a line such as `Failed dies: 3` is ignored. Only the result FAIL stops the
+  audit.
 - An unchecked die is shown with the first problem in its record.
 - Within each section of the report, dies are in the order in which they were first logged.
 - A test list is refused if a name is repeated, is empty, has a line break, or is exactly a keyword

@@ -51,8 +51,36 @@ or `failed` outside a listed name, so `FAIL_COUNT=0 PASS` still passes.
 A malformed `LOT`, `WAFER`, `DIE` or `BIN` line, a `FAIL` or `BIN` outside a record, or a log with
 no dies stops the audit.
 
+### What the audit can't see
+It can call a die correct in spite of any of these:
+- A failure on a line with no `fail` in it and no listed name as a field, such as `NEW_T NG` or
+  `[VDD_LEAK] [F]`, or on a line that says `PASS` and not the word `fail` or `failed`.
+- An unlisted test that fails on a line that names one listed test. With only `IDD` listed,
+  `IDD LOW FAIL` counts as a failure of `IDD`.
+- A log that's cut off between two records, or inside its last bin number, so that `BIN 12` reads as
+  `BIN 1`. A record only counts as cut short if it has no `BIN` line.
+
 ## What's proved
-These hold for the records that were read from the logs:
+**Names.** A match always has a separator or an end of the line on each side. The rest holds if the
+search library finds just the names that are there, which is only tested: a match spells its name,
+no match is inside a longer whole name, and a whole name is only left out if it's inside a match.
+
+**Lines.** These rest on the search in the same way.
+- Only a line that begins with `LOT`, `WAFER`, `DIE` or `BIN` is read as one. Such a line is never
+  read as anything else, unless the keyword is part of a test's name.
+- Any other line that says FAIL is a failure of the one listed test that it names. If it names none
+  or several, or also says PASS, it's a flaw.
+- A line that names a listed test or has the letters `fail` is only skipped if it says PASS.
+
+**Records.** These hold for the lines as they were classified:
+- Each `DIE` line gives exactly one record, with that line's coordinates and place, and the lot and
+  wafer that its own log last named.
+- The record has its first flaw, if it has any. Otherwise it's flawed if it has no `BIN` line, and
+  has exactly its own failures and bin if it does.
+- No failing line is lost. It's among its record's failures, or that record is flawed, or it's
+  outside any record and is refused.
+
+**Verdicts.** These hold for the records:
 - A die's correct bin is that of its earliest failure in program order, however its failures were
   ordered in the log, and the pass bin if it has none.
 - Every die gets exactly one verdict. It's "duplicate" exactly when the die has several records.
@@ -61,8 +89,27 @@ These hold for the records that were read from the logs:
 - A die that failed a test but was logged in the pass bin is never called correct, provided that no
   test's fail bin is the pass bin.
 
+**The report.** The proof stops at the cells that are handed to the library that lines them up.
+- Each die that isn't correct has exactly one row, in its verdict's section, and there are no other
+  rows. The row has the die's own bins and deciding test, or its reason, and its line numbers.
+- The last line's counts are those of the rows and of the correct dies, and add up to its total.
+- That report is what's written. If it's written in full, the exit code is 0 when every die has one
+  complete record with the right bin, and 1 otherwise. If it isn't, the code is 3.
+
+**The test list.** One that's accepted has no empty or repeated name.
+
 ## What's only tested
-Reading the test list, scanning the logs (which includes matching names in full and spotting flawed
-records), laying out the report and the exit codes. Name matching and whole audits are compared with
-plain models, and a script checks every row for a lot of 100,000 dies. Measured by hand, a million
-dies in 600 MB of logs took 6 seconds and 600 MB of memory.
+- That the search library finds just the names that are there. It's compared with a slow search,
+  with every separator.
+- Reading the test list, including its order, its bins and the names that are reserved.
+- Reading the options, and passing each log's lines and name on to the proved code.
+- Reading the ids and numbers on `LOT`, `WAFER`, `DIE` and `BIN` lines.
+- Spotting the word `fail` or `failed` on a line that says PASS.
+- That good input is accepted, that a log with no dies isn't, the error messages, and exit code 2.
+- The report's headings and padding, and that `main` exits with the code that was worked out.
+
+Whole audits are compared with plain models, and a script checks every row for a lot of 100,000
+dies. Measured by hand, a million dies in 600 MB of logs took 3 seconds and 630 MB of memory.
+
+Indexes and sums that aren't proved safe are checked at run time, so a bug there would stop the
+audit with a panic. The proofs are about calls that don't panic.
