@@ -70,7 +70,8 @@ no match is inside a longer whole name, and a whole name is only left out if it'
   read as anything else, unless the keyword is part of a test's name.
 - Any other line that says FAIL is a failure of the one listed test that it names. If it names none
   or several, or also says PASS, it's a flaw.
-- A line that names a listed test or has the letters `fail` is only skipped if it says PASS.
+- Inside a record, a line that names a listed test or has the letters `fail` is only skipped if it
+  says PASS.
 
 **Records.** These hold for the lines as they were classified:
 - Each `DIE` line gives exactly one record, with that line's coordinates and place, and the lot and
