@@ -81,6 +81,14 @@ test "bad input exits with 2, says where it is and prints no report" with scenar
   })
 }
 
+test "a record that runs into the next die's isn't called correct" with scenarios {
+  log = "DIE 0 0\n  100 CO" + "DIE 1 0\n  100 CONT PASS\nBIN 1\n"
+  with_tool(() => {
+    expect run_command("--tests tests.csv -", input: log)
+      == refusal("-:2: the line ends with a DIE line, so two records may have run together")
+  })
+}
+
 test "a bad command line exits with 2" with scenarios {
   arguments = each("good.log", "--tests tests.csv", "--tests tests.csv --pass-bin=-1 good.log")
   with_tool(() => { expect run_command(arguments).exit_code == 2 })
