@@ -69,3 +69,21 @@ test "a malformed line, or a log with no dies, is refused" {
   expect scan(["\nDIE 3"]) fails BadLog { line: some(2), .. }
   expect scan(["DIE 0 0\nBIN 1", each("", "LOT A")]) fails BadLog { line: none, .. }
 }
+
+// A tester can die at any byte and then carry on, and `cat` can join a log to one that was cut.
+test "wherever a log breaks off and goes on with a die, neither die is mixed up with the other" {
+  first = "LOT A\r\nDIE 0 0\n  10 CONT 3 V PASS\nFAIL,SCAN,7\nNEW PASS 2\nsite 2\nBIN 16\n"
+  size = each(0..=first.size)
+  die_line = each("DIE 1 -2", "DIE X=1 Y=-2", "\u{feff} DIE,1,-2,\r", "\u{0}\u{0}DIE 1 -2")
+  records = scan(["{first[..size]}{die_line}\nCONT FAIL\nBIN 9\n"]) catch BadLog(_) {
+    // A break between two lines does no harm, unless it's filled with zeros.
+    expect (size > 0 and first[size - 1] != '\n') or die_line.has(0)
+    return
+  }
+
+  expect records.last() is some(last)
+    and (last.die.x, last.die.y, last.outcome) == (1, -2, :complete([0], 9))
+  for cut in records[..records.size - 1] {
+    expect (cut.outcome is :complete(_, _)) == (size == first.size)
+  }
+}
