@@ -49,7 +49,8 @@ the letters `fail` are enough for that, in any case. On a line that passes, it t
 or `failed` outside a listed name, so `FAIL_COUNT=0 PASS` still passes.
 
 A malformed `LOT`, `WAFER`, `DIE` or `BIN` line, a `FAIL` or `BIN` outside a record, or a log with
-no dies stops the audit.
+no dies stops the audit. So does a line inside a record that ends with a `DIE` line, as
+`200 VDD_LEDIE 3 4` does, since the log may have broken off there and gone on with another die.
 
 ### What the audit can't see
 It can call a die correct in spite of any of these:
@@ -105,7 +106,8 @@ no match is inside a longer whole name, and a whole name is only left out if it'
 - Reading the test list, including its order, its bins and the names that are reserved.
 - Reading the options, and passing each log's lines and name on to the proved code.
 - Reading the ids and numbers on `LOT`, `WAFER`, `DIE` and `BIN` lines.
-- Spotting the word `fail` or `failed` on a line that says PASS.
+- Spotting the word `fail` or `failed` on a line that says PASS, and a `DIE` line at the end of
+  another line.
 - That good input is accepted, that a log with no dies isn't, the error messages, and exit code 2.
 - The report's headings and padding, and that `main` exits with the code that was worked out.
 

@@ -59,9 +59,11 @@ pub fn Scanner.add_line(edit self, bytes: [u8]) fails BadLog {
   claim @log.location.log == old @log.location.log
     and @log.location.line == old @log.location.line + 1
 
-  // A line is refused only if it's malformed, or needs a record and has none.
+  // A line is refused only if it's malformed, needs a record and has none, or joins two records.
   claim if @vocabulary.classify(without_mark(bytes)) returns line {
     if needs_record(line) and not is_in_record(old @entries) {
+      fails
+    } else if is_in_record(old @entries) and @vocabulary.hides_die_line(without_mark(bytes)) {
       fails
     } else {
       succeeds and @entries == old @entries + [Entry { line, location: @log.location }]
@@ -74,6 +76,14 @@ pub fn Scanner.add_line(edit self, bytes: [u8]) fails BadLog {
   here = @log.location
   line = @vocabulary.classify(without_mark(bytes)) catch keyword {
     fail BadLog { line: here.line, message: keyword.expected }
+  }
+
+  // Calling the open die unchecked wouldn't do, since the hidden one would still go unaudited.
+  if @log.open is not none and @vocabulary.hides_die_line(without_mark(bytes)) {
+    fail BadLog {
+      line: here.line,
+      message: "the line ends with a DIE line, so two records may have run together",
+    }
   }
 
   match line {

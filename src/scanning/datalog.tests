@@ -65,6 +65,12 @@ test "a header or a footer may mention failures" {
   expect outcomes("Stop on failure\nDIE 0 0\nBIN 1\nFailed dies: 0") == [:complete([], 1)]
 }
 
+test "a line may mention a die, unless it's inside a record and ends as a DIE line does" {
+  mention = each("DIE", "next DIE 3", "next DIE 3 4 in 2 s", "PASS DIES 3 4", "PASS DIE3 4")
+  expect outcomes("Reference DIE 3 4\nDIE 0 0\n# {mention}\nBIN 1") == [:complete([], 1)]
+  expect scan(["DIE 0 0\nnext DIE 3 4\nBIN 1"]) fails BadLog { line: some(2), .. }
+}
+
 test "a malformed line, or a log with no dies, is refused" {
   expect scan(["\nDIE 3"]) fails BadLog { line: some(2), .. }
   expect scan(["DIE 0 0\nBIN 1", each("", "LOT A")]) fails BadLog { line: none, .. }

@@ -104,11 +104,24 @@ pub fn Vocabulary.classify(self, line: [u8]) -> Line {
     if parse_after(keyword, line[end..]) is some(parsed) { return parsed }
 
     // The keyword may be part of a test's name, such as "DIE ID".
-    if not found.any(name => name.start <= start < name.end) { fail keyword }
+    if not is_in_name(start, found) { fail keyword }
   }
 
   @classify_result(line, found)
 }
+
+// Whether the line ends with a DIE line that doesn't begin it. That's what is left when a log
+// breaks off in the middle of a line, and then goes on with the next die.
+pub fn Vocabulary.hides_die_line(self, line: [u8]) -> Bool {
+  start = line.find_last('D') else return false  // Coordinates have no D in them.
+  rest = line[start..].strip_prefix(Keyword.die.spelling) else return false
+  start > line.skip(0, separators)
+    and rest.skip(0, separators) > 0
+    and parse_after(:die, rest) is not none
+    and not is_in_name(start, @finder.find_all(line))
+}
+
+fn is_in_name(at: Int, found: [Match]) -> Bool { found.any(name => name.start <= at < name.end) }
 
 fn parse_after(keyword: Keyword, rest: [u8]) -> Line? {
   fields = (try rest.utf8()).split_in(separators).filter(field => not field.is_empty())
@@ -174,9 +187,7 @@ fn has_fail_word(line: [u8], found: [Match]) -> Bool {
   claim if result { has_letters_fail(line) }
 
   first = line.find_in(letter_f) else return false
-  any at in first..line.size {
-    is_fail_word_at(line, at) and not found.any(name => name.start <= at < name.end)
-  }
+  any at in first..line.size { is_fail_word_at(line, at) and not is_in_name(at, found) }
 }
 
 fn is_fail_word_at(line: [u8], at: Size) -> Bool {

@@ -65,3 +65,10 @@ test "the longest name wins at the start of a line, even if it begins with a sep
   expect classify(each(":VDD_LEAK FAIL", " :VDD_LEAK FAIL", "7 :VDD_LEAK FAIL")) == :failure(4)
   expect classify(each(":BIN ID FAIL", "  :BIN ID FAIL")) == :failure(5)
 }
+
+test "a listed name that ends with DIE doesn't hide a DIE line" {
+  program = Program { tests: [Test { name: "ECID_DIE", fail_bin: 5 }], pass_bin: 1 }
+  vocabulary = Vocabulary.new(program) else panic("the names are valid")
+  expect not vocabulary.hides_die_line("PASS ECID_DIE X=3 Y=4")
+  expect vocabulary.hides_die_line("PASS ECIDDIE X=3 Y=4")
+}
