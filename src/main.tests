@@ -56,6 +56,22 @@ test "a die whose failure can't be read isn't called correct" with scenarios {
   })
 }
 
+test "a header that names the test WAFER ID doesn't change the wafer" with scenarios {
+  log = "WAFER 1\n  WAFER ID\nDIE 0 0\nBIN 1\nWAFER 2\n  WAFER ID\nDIE 0 0\nBIN 4\n"
+  stdout = """
+    Misbinned
+    Lot  Wafer  X  Y  Logged bin  Correct bin  Deciding test  Where
+    -    2      0  0  4           1            (no failure)   -:7
+
+    2 dies: 1 correct, 1 misbinned, 0 duplicate, 0 unchecked
+
+    """
+  with_tool(() => {
+    write_file("ids.csv", "test,bin\nWAFER ID,3\n")
+    expect run_command("--tests ids.csv -", input: log) == CommandResult { exit_code: 1, stdout }
+  })
+}
+
 test "the pass bin can be chosen" with scenarios {
   with_tool(() => {
     expect run_command("--tests tests.csv --pass-bin 0 -", input: "DIE 0 0\nBIN 0").exit_code == 0
