@@ -77,11 +77,13 @@ pub fn Vocabulary.classify(self, line: [u8]) -> Line {
   // Such a line is never read as anything else, unless the keyword is part of a test's name.
   claim every keyword: Keyword {
     if succeeds and @finder.is_exact_on(line) and first_field(line) == keyword.spelling.bytes {
-      keyword_of(result) == keyword or any name: Match {
-        is_whole_name(name, @finder.names, line)
-          and name.start <= line.skip(0, separators) < name.end
-      }
+      keyword_of(result) == keyword or @begins_with_name(line)
     }
+  }
+
+  // A listed test, such as "WAFER ID", never moves the dies after it to another lot or wafer.
+  claim if succeeds and @finder.is_exact_on(line) and result is :lot(_) | :wafer(_) {
+    not @begins_with_name(line)
   }
 
   claim if succeeds and keyword_of(result) is none {

@@ -29,6 +29,13 @@ spec fn first_field(line: [u8]) -> [u8] {
   rest[..rest.find_where(byte => is_separator(byte)) else rest.size]
 }
 
+// Whether the line's first field is all or part of a name that's there in full.
+spec fn Vocabulary.begins_with_name(self, line: [u8]) -> Bool {
+  any name: Match {
+    is_whole_name(name, @finder.names, line) and name.start <= line.skip(0, separators) < name.end
+  }
+}
+
 spec fn keyword_of(line: Line) -> Keyword? {
   match line {
     :lot(_) => :lot
