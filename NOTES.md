@@ -33,6 +33,8 @@
   compared as numbers, and a bin is 0 or more.
 - Dies with no LOT or WAFER line are all in one unnamed lot or wafer, shown as `-`, across all logs.
 - LOT, WAFER, DIE and BIN count only in capitals, and only at the start of a line.
+- A listed name such as `WAFER ID` is that test, and not a WAFER or LOT line. But a well-formed DIE
+  or BIN line is always one, even if a test is called `BIN 2`.
 - Inside a record, even a harmless `next DIE 3 4` stops the audit, since it looks like two records
   that ran together. It doesn't if that DIE is part of a listed test's name.
 - A test that fails and later passes within one record has still failed.

@@ -103,10 +103,12 @@ pub fn Vocabulary.classify(self, line: [u8]) -> Line {
   start = line.skip(0, separators)
   end = start + line[start..].find_in_or_end(separators)
   if Keyword.all.first_where(each => each.spelling.bytes == line[start..end]) is some(keyword) {
-    if parse_after(keyword, line[end..]) is some(parsed) { return parsed }
+    parsed = parse_after(keyword, line[end..])
+    if not is_in_name(start, found) { return parsed else fail keyword }
 
-    // The keyword may be part of a test's name, such as "DIE ID".
-    if not is_in_name(start, found) { fail keyword }
+    // The keyword is part of a test's name. Any word can be an id, so a name such as "WAFER ID"
+    // wins. But a test called "DIE X" or "BIN 2" mustn't stop records from beginning and ending.
+    if parsed is some(reading) and reading is :die(_, _) | :bin(_) { return reading }
   }
 
   @classify_result(line, found)

@@ -40,6 +40,17 @@ test "a keyword or a result inside a test's name is part of the name" {
   expect classify("FAIL SAFE FAIL") == :failure(3)
 }
 
+test "a test's name wins over a LOT or WAFER line, but not over a DIE or BIN line" {
+  names: List<Text> = ["LOT ID", "WAFER:ID", "DIE 1", "BIN 2"]
+  program = Program { tests: names.map(name => Test { name, fail_bin: 5 }), pass_bin: 1 }
+  vocabulary = Vocabulary.new(program) else panic("the names are valid")
+  expect vocabulary.classify(each("LOT ID", " WAFER:ID;")) == :unclear(:no_result, false)
+  expect vocabulary.classify("LOT ID7") == :lot("ID7")
+  expect vocabulary.classify("DIE 1 2") == :die(1, 2)
+  expect vocabulary.classify("BIN 2") == :bin(2)
+  expect vocabulary.classify("BIN 2 FAIL") == :failure(3)
+}
+
 test "a result that can't be placed is unclear" {
   expect classify("VDD_LEAK_LO FAIL") == :unclear(:unknown_test, true)
   expect classify("VDD_LEAK VDD_LEAK_HI FAIL") == :unclear(:many_tests, true)
