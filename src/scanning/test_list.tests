@@ -11,6 +11,11 @@ test "a spreadsheet's export is read" {
     == [Test { name: "SCAN", fail_bin: 6 }]
 }
 
+test "columns that aren't used may share a heading" {
+  expect parse("test,low,unit,high,unit,bin\nCONT,0.2,V,900,mV,9\n")
+    == [Test { name: "CONT", fail_bin: 9 }]
+}
+
 test "a list without its header is refused" {
   expect parse(each("", "SCAN,6\n", "test\nSCAN\n")) fails BadTestList { line: 1, .. }
 }
