@@ -54,3 +54,28 @@ test "any list is read back in order, unless a name is repeated" (
 
   expect parse(text) == tests
 }
+
+// Few headings are used, so that they're often repeated.
+table Heading | text: Str {
+  unit        | "unit"
+  spaced_unit | " Unit "
+  blank       | ""
+  space       | " "
+  hard_bin    | "hard bin"
+  test_number | "test number"
+}
+
+test "no other columns change what's read" (
+  others: List<(Heading, Text)>,
+  name_place: u8,
+  bin_place: u8,
+) {
+  var columns: List<(Text, Text)> = others.map(((heading, cell)) => ("{heading.text}", cell))
+  columns.insert(Int(name_place) % (columns.size + 1), ("test", "CONT"))
+  columns.insert(Int(bin_place) % (columns.size + 1), ("bin", "9"))
+
+  var sheet = csv.Writer.for_programs(',')
+  sheet.write_row(columns.map(column => column.0))
+  sheet.write_row(columns.map(column => column.1))
+  expect parse(sheet.take_text()) == [Test { name: "CONT", fail_bin: 9 }]
+}
