@@ -46,3 +46,5 @@
 - Within each section of the report, dies are in the order in which they were first logged.
 - A test list is refused if a name is repeated, is empty, has a line break, or is exactly a keyword
   or a result, such as BIN or FAIL. Tests may share a bin, and it may be the pass bin.
+- A test list is also refused if it has two `test` or two `bin` columns, or a row with more or fewer
+  cells than the header.

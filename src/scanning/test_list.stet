@@ -25,14 +25,23 @@ spec fn has_clear_names(tests: [Test]) -> Bool {
 }
 
 fn read_rows(text: Str) -> List<Test> {
-  var rows = csv.named_reader(text, ',')
-  rows.rename_columns(name => name.trim().lower_ascii())
-  (some(name_column), some(bin_column)) = (rows.names.find("test"), rows.names.find("bin"))
-    else fail BadTestList { line: 1, message: "expected a header with the columns test and bin" }
+  // `csv.named_reader` would refuse any repeated heading, even on columns that are ignored.
+  var rows = csv.reader(text, ',')
+  _ = rows.next()
+  headings = rows.row.map(heading => heading.trim().lower_ascii())
+  name_column = find_column("test", headings, rows.line)
+  bin_column = find_column("bin", headings, rows.line)
 
   var tests = List<Test>(), seen = Set<Text>()
   while rows.next() {
     invariant has_clear_names(tests) and every test in tests { seen.has(test.name) }
+
+    if rows.row.size != headings.size {
+      fail BadTestList {
+        line: rows.line,
+        message: "a row has a different number of cells than the header",
+      }
+    }
 
     name = rows.row[name_column].trim()
     if problem_with_name(name, seen) is some(message) {
@@ -49,6 +58,15 @@ fn read_rows(text: Str) -> List<Test> {
   }
 
   tests
+}
+
+fn find_column(name: Str, headings: [Text], line: Size) -> Size {
+  if headings.count(heading => heading == name) > 1 {
+    fail BadTestList { line, message: "more than one column is called {name}" }
+  }
+
+  headings.find(name)
+    else fail BadTestList { line, message: "expected a header with the columns test and bin" }
 }
 
 fn problem_with_name(name: Str, seen: Set<Text>) -> Text? {

@@ -20,6 +20,18 @@ test "a list without its header is refused" {
   expect parse(each("", "SCAN,6\n", "test\nSCAN\n")) fails BadTestList { line: 1, .. }
 }
 
+test "a list with two columns of tests or of bins is refused" {
+  expect parse("test,bin, Bin\nSCAN,6,7\n") fails BadTestList {
+    line: 1,
+    message: "more than one column is called bin",
+  }
+
+  expect parse("\ntest,test,bin\nSCAN,CONT,6\n") fails BadTestList {
+    line: 2,
+    message: "more than one column is called test",
+  }
+}
+
 test "a bad row is refused, with its line" {
   row = each("SCAN,7", ",7", "FAIL,7", "BIN,7", "\"A\nB\",7", "A,-1", "A,x", "A,", "A", "A,7,7")
   expect parse("test,bin\nSCAN,6\n\n{row}\nCONT,9\n") fails BadTestList { line: 4, .. }
