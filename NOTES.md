@@ -10,6 +10,10 @@
   die unchecked, even a harmless one such as `Failures: 0`. But a line with neither those letters
   nor a listed name as a field, such as `NEW_T NG` or `[VDD_LEAK] [F]`, looks like a comment and is
   ignored. Rule 5 can't cover those until we know the spellings.
+- **Can a result come after its die's BIN line?** We assume not. There `VDD_LEAK FAIL` stops the
+  audit, but `VDD_LEAK FAILED` is ignored as a footer would be, and the die can be called correct.
+- **Can a test's name have a space or a colon in it?** We assume so. Then an unlisted `IDD LOW`
+  can't be told from the listed `IDD` and another field, and its failure is put down to `IDD`.
 - **Does every log end with a line break?** One that doesn't is accepted. So a log that's cut off
   inside its last bin number looks whole, which rule 5 can't cover either.
 - **Which is the pass bin?** Bin 1, unless the engineer names another.

@@ -56,17 +56,22 @@ no dies stops the audit. So does a line inside a record that ends with a `DIE` l
 It can call a die correct in spite of any of these:
 - A failure on a line with no `fail` in it and no listed name as a field, such as `NEW_T NG` or
   `[VDD_LEAK] [F]`, or on a line that says `PASS` and not the word `fail` or `failed`.
+- A failure after the die's `BIN` line that isn't written as `FAIL`, such as `VDD_LEAK FAILED`.
 - An unlisted test that fails on a line that names one listed test. With only `IDD` listed,
   `IDD LOW FAIL` counts as a failure of `IDD`.
 - A log that's cut off between two records, or inside its last bin number, so that `BIN 12` reads as
   `BIN 1`. A record only counts as cut short if it has no `BIN` line.
+
+It also misses a `LOT` or `WAFER` line that's written another way, as `Wafer 2` is, or that's stuck
+to the end of a line that broke off. The dies after it stay in the lot and wafer before, where they
+may show as duplicates.
 
 ## What's proved
 **Names.** A match always has a separator or an end of the line on each side. The rest holds if the
 search library finds just the names that are there, which is only tested: a match spells its name,
 no match is inside a longer whole name, and a whole name is only left out if it's inside a match.
 
-**Lines.** These rest on the search in the same way.
+**Lines.** These rest on the search in the same way. A *flaw* is what makes a die unchecked.
 - Only a line that begins with `LOT`, `WAFER`, `DIE` or `BIN` is read as one. Such a line is never
   read as anything else, unless the keyword is part of a test's name.
 - A listed name, such as `WAFER ID`, is never read as a `LOT` or `WAFER` line.
@@ -80,8 +85,8 @@ no match is inside a longer whole name, and a whole name is only left out if it'
   wafer that its own log last named.
 - The record has its first flaw, if it has any. Otherwise it's flawed if it has no `BIN` line, and
   has exactly its own failures and bin if it does.
-- No failing line is lost. It's among its record's failures, or that record is flawed, or it's
-  outside any record and is refused.
+- No line that says FAIL is lost. It's among its record's failures, or that record is flawed, or it
+  stops the audit. A failure that's written another way is only noticed inside a record.
 
 **Verdicts.** These hold for the records:
 - A die's correct bin is that of its earliest failure in program order, however its failures were

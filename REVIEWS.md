@@ -9,7 +9,7 @@ of generated and damaged inputs found nothing.
 
 In the logs below, `/` stands for a line break.
 
-### Bugs
+### Bugs, all since fixed
 1. **A record that's cut short in the middle of a line is called correct, and the next die is
    lost.** With `CONT` listed, take `DIE 0 0 / 100 CODIE 1 0 / CONT PASS / BIN 1`, as left by a
    tester that died and then carried on, or by `cat`. Rule 5 says that die 0 0 is never correct, and
@@ -37,9 +37,9 @@ could also mean what the program took it to mean.
 4. **Can a result come after its die's BIN line?** `DIE 0 0 / BIN 1 / VDD_LEAK FAILED` is called
    correct, though `VDD_LEAK FAIL` there stops the audit. Refusing both would also refuse a footer
    such as `VDD_LEAK failed: 3`.
-5. **Do wafer lines have other forms?** `Wafer 2`, or `WAFER 2` after a form feed, is ignored, and
-   `WAFER START` names a wafer. Dies of different wafers then show as duplicates, which hides any
-   that are misbinned.
+5. **Do wafer lines have other forms?** `Wafer 2` is ignored, as is `WAFER 2` after a form feed or
+   a line that broke off, and `WAFER START` names a wafer. Dies of different wafers then show as
+   duplicates, which hides any that are misbinned.
 
 These two are plain to see, but may be unwelcome:
 
