@@ -74,9 +74,9 @@ no match is inside a longer whole name, and a whole name is only left out if it'
 **Lines.** These rest on the search in the same way. A *flaw* is what makes a die unchecked.
 - Only a line that begins with `LOT`, `WAFER`, `DIE` or `BIN` is read as one. Such a line is never
   read as anything else, unless the keyword is part of a test's name.
-- A listed name, such as `WAFER ID`, is never read as a `LOT` or `WAFER` line.
 - Any other line that says FAIL is a failure of the one listed test that it names. If it names none
   or several, or also says PASS, it's a flaw.
+- A listed name, such as `WAFER ID`, is never read as a `LOT` or `WAFER` line.
 - Inside a record, a line that names a listed test or has the letters `fail` is only skipped if it
   says PASS.
 
