@@ -72,6 +72,37 @@ test "a header that names the test WAFER ID doesn't change the wafer" with scena
   })
 }
 
+// Audits w.log against CONT_OPEN, VDD_LEAK and VDD_LEAK_HI, whose bins are 9, 4 and 5.
+fn audit_log(options: Str, log: [u8]) -> CommandResult {
+  write_file("t.csv", "test,bin\nCONT_OPEN,9\nVDD_LEAK,4\nVDD_LEAK_HI,5\n")
+  write_file("w.log", log)
+  run_command("--tests t.csv {options} w.log")
+}
+
+test "a Pass/Fail heading doesn't make a die unchecked, or hide a failure" with scenarios {
+  log = "DIE 0 0\nTest  Value  Pass/Fail\nVDD_LEAK 1.2 PASS\nBIN 1\n"
+    + "DIE 1 0\nTest  Value  Pass/Fail\nVDD_LEAK_HI 14.2 FAIL\nBIN 4\n"
+    + "DIE 2 0\nTEST,PASS/FAIL\nVDD_LEAK Pass/Fail: PASS\nBIN 1\n"
+    + "DIE 3 0\nNEW_T Pass/Fail: FAILED\nBIN 1\n"
+    + "DIE 4 0\nTest  Value  Pass/Fail\n[VDD_LEAK] [FAIL]\nBIN 1\n"
+  stdout = """
+    Misbinned
+    Lot  Wafer  X  Y  Logged bin  Correct bin  Deciding test  Where
+    -    -      1  0  4           5            VDD_LEAK_HI    w.log:5
+
+    Unchecked
+    Lot  Wafer  X  Y  Reason                                                     Where
+    -    -      3  0  the line mentions a failure, but its result can't be read  w.log:14
+    -    -      4  0  the line mentions a failure, but its result can't be read  w.log:18
+
+    5 dies: 2 correct, 1 misbinned, 0 duplicate, 2 unchecked
+
+    """
+  with_tool(() => {
+    expect audit_log("", log) == CommandResult { exit_code: 1, stdout }
+  })
+}
+
 test "the pass bin can be chosen" with scenarios {
   with_tool(() => {
     expect run_command("--tests tests.csv --pass-bin 0 -", input: "DIE 0 0\nBIN 0").exit_code == 0
