@@ -72,6 +72,40 @@ test "a passing line may have those letters in a longer word" {
   expect classify(each("FAILSAFE PASS", "VDD_LEAK fail_count=0 PASS", "NO_FAIL PASS")) == :other
 }
 
+table Word    | text: Str {
+  listed      | "VDD_LEAK"
+  unlisted    | "NEW_T"
+  passed      | "PASS"
+  failed      | "FAIL"
+  odd_failure | "FAILED"
+  longer_word | "fail_count"
+  heading     | "Pass/Fail"
+}
+
+test "the field Pass/Fail, in any case, says no more than any other word" (
+  words: List<Word>,
+  capitals: [Bool; 9],
+  style: u8,
+) {
+  heading = List.filled_by(9, at => if capitals[at] { "PASS/FAIL"[at] } else { "pass/fail"[at] })
+  mark = [" ", "\t", ",", ": ", "=", "|", "\";\""][style % 7]
+  line = words.map(word => word.text).join(mark).bytes.replace("Pass/Fail", heading)
+  expect classify(line) == classify(line.replace(heading, "Result"))
+}
+
+test "Pass/Fail mentions a failure if it's only part of a field" {
+  field =
+    each("[Pass/Fail]", "Pass/Failed", "Bypass/Fail", "Pass/Fail/Fail", "Pass/ Fail.", "s/Fail")
+  expect classify("{each("", "Pass/Fail ", "VDD_LEAK PASS ")}{field}")
+    == :unclear(:unread_fail, false)
+}
+
+test "a listed name may have Pass/Fail in it" {
+  program = Program { tests: [Test { name: "IO Pass/Fail", fail_bin: 5 }], pass_bin: 1 }
+  vocabulary = Vocabulary.new(program) else panic("the names are valid")
+  expect vocabulary.classify("IO Pass/Fail FAIL") == :failure(0)
+}
+
 test "the longest name wins at the start of a line, even if it begins with a separator" {
   expect classify(each(":VDD_LEAK FAIL", " :VDD_LEAK FAIL", "7 :VDD_LEAK FAIL")) == :failure(4)
   expect classify(each(":BIN ID FAIL", "  :BIN ID FAIL")) == :failure(5)

@@ -80,8 +80,19 @@ spec fn Vocabulary.is_reading_of(self, reading: Line, line: [u8], found: [Match]
   }
 }
 
+// Whether the line has the letters "fail", in any case, other than in the field Pass/Fail.
 spec fn has_letters_fail(line: [u8]) -> Bool {
-  any at in 0..line.size - 3 { line[at..at + 4].equals_no_case_ascii("fail") }
+  any at in 0..line.size - 3 {
+    line[at..at + 4].equals_no_case_ascii("fail") and not is_heading(line, at - 5, at + 4)
+  }
+}
+
+// Whether that part of the line is a whole field, and is Pass/Fail in any case.
+spec fn is_heading(line: [u8], start: Int, end: Int) -> Bool {
+  0 <= start <= end <= line.size
+    and line[start..end].equals_no_case_ascii("pass/fail")
+    and (start == 0 or is_separator(line[start - 1]))
+    and (end == line.size or is_separator(line[end]))
 }
 
 // Whether the line has a name with this meaning, as whole fields.
