@@ -44,6 +44,7 @@
 - A test that fails and later passes within one record has still failed.
 - A test that isn't in the list is ignored if it passes, unless the word `fail` or `failed` is in
   its name, as in `IO.FAIL`.
+- A listed name may be `Pass/Fail`, or have that field in it, and still matches as any name does.
 - Outside a record, a line such as `Failed dies: 3` is ignored. Only the result FAIL stops the
   audit.
 - An unchecked die is shown with the first problem in its record.

@@ -48,14 +48,18 @@ a failure in some other way, as `NEW_T FAILED` and `[VDD_LEAK] [FAIL]` do. On a 
 the letters `fail` are enough for that, in any case. On a line that passes, it takes the word `fail`
 or `failed` outside a listed name, so `FAIL_COUNT=0 PASS` still passes.
 
+`Pass/Fail`, as a whole field and in any case, is neither a result nor a mention of a failure. The
+rest of its line is read as usual, so `VDD_LEAK Pass/Fail: PASS` passes.
+
 A malformed `LOT`, `WAFER`, `DIE` or `BIN` line, a `FAIL` or `BIN` outside a record, or a log with
 no dies stops the audit. So does a line inside a record that ends with a `DIE` line, as
 `200 VDD_LEDIE 3 4` does, since the log may have broken off there and gone on with another die.
 
 ### What the audit can't see
 It can call a die correct in spite of any of these:
-- A failure on a line with no `fail` in it and no listed name as a field, such as `NEW_T NG` or
-  `[VDD_LEAK] [F]`, or on a line that says `PASS` and not the word `fail` or `failed`.
+- A failure on a line with no mention of one and no listed name as a field, such as `NEW_T NG`,
+  `NEW_T Pass/Fail: F` or `[VDD_LEAK] [F]`, or on a line that says `PASS` and not the word `fail` or
+  `failed`.
 - A failure after the die's `BIN` line that isn't written as `FAIL`, such as `VDD_LEAK FAILED`.
 - An unlisted test that fails on a line that names one listed test. With only `IDD` listed,
   `IDD LOW FAIL` counts as a failure of `IDD`.
@@ -78,7 +82,7 @@ no match is inside a longer whole name, and a whole name is only left out if it'
   or several, or also says PASS, it's a flaw.
 - A listed name, such as `WAFER ID`, is never read as a `LOT` or `WAFER` line.
 - Inside a record, a line that names a listed test or has the letters `fail` is only skipped if it
-  says PASS.
+  says PASS. The letters in a `Pass/Fail` field don't count, and are never taken for such a mention.
 
 **Records.** These hold for the lines as they were classified:
 - Each `DIE` line gives exactly one record, with that line's coordinates and place, and the lot and

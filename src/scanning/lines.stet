@@ -3,7 +3,7 @@ part lines_spec
 
 import model { Bin, Flaw, Program, TestIndex }
 import extra/multi_search { Match }
-import ./names { Finder, is_separator, is_whole_name, separators }
+import ./names { Finder, is_separator, is_whole, is_whole_name, separators }
 
 pub type Line =
   | lot(Text)
@@ -176,22 +176,37 @@ inline fn Vocabulary.classify_result(self, line: [u8], found: [Match]) -> Line {
   :failure(named else return :unclear(:unknown_test, says_fail))
 }
 
-// Whether the letters "fail" are anywhere in the line, in any case.
+// Whether the letters "fail" are anywhere in the line but a Pass/Fail heading, in any case.
 fn mentions_fail(line: [u8]) -> Bool {
   claim result == has_letters_fail(line)
 
-  any at in 0..line.size { line[at..].starts_with_no_case_ascii("fail") }
+  any at in 0..line.size {
+    line[at..].starts_with_no_case_ascii("fail") and not is_in_heading(line, at)
+  }
+}
+
+// Whether `at` is where "Fail" begins in the field Pass/Fail, which only labels the results.
+fn is_in_heading(line: [u8], at: Size) -> Bool {
+  claim result == is_heading(line, at - 5, at + 4)
+
+  start = at - "Pass/".size
+  end = at + "Fail".size
+  text = line.slice(start, end) else return false
+  text.equals_no_case_ascii("pass/fail") and is_whole(line, start, end)
 }
 
 const letter_f = ascii_set("Ff")
 const word_letters = ascii_set_where(c => c is 'A'..='Z' | 'a'..='z' | '0'..='9' | '_')
 
-// Whether the line has the word "fail" or "failed", in any case, outside the names that were found.
+// Whether the line has the word "fail" or "failed", in any case, outside the names that were found
+// and any Pass/Fail heading.
 fn has_fail_word(line: [u8], found: [Match]) -> Bool {
   claim if result { has_letters_fail(line) }
 
   first = line.find_in(letter_f) else return false
-  any at in first..line.size { is_fail_word_at(line, at) and not is_in_name(at, found) }
+  any at in first..line.size {
+    is_fail_word_at(line, at) and not is_in_heading(line, at) and not is_in_name(at, found)
+  }
 }
 
 fn is_fail_word_at(line: [u8], at: Size) -> Bool {

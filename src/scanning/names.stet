@@ -96,17 +96,18 @@ fn Finder.whole_names(self, line: [u8]) -> List<Match> {
     invariant every each in whole { stands_alone(each, line) }
 
     found = Match { start: end - @searcher.needle_size(index), end, index }
-    if is_whole(line, found) { whole.push(found) }
+    if is_whole(line, found.start, end) { whole.push(found) }
   })
 
   whole
 }
 
-fn is_whole(line: [u8], found: Match) -> Bool {
-  claim result == stands_alone(found, line)
+// Whether that part of the line is made of whole fields.
+pub fn is_whole(line: [u8], start: Int, end: Int) -> Bool {
+  claim result == stands_alone(Match { start, end, index: 0 }, line)
 
-  (found.start == 0 or separators.has(line[found.start - 1]))
-    and (found.end == line.size or separators.has(line[found.end]))
+  (start == 0 or separators.has(line[start - 1]))
+    and (end == line.size or separators.has(line[end]))
 }
 
 // Most lines have no match inside another, and it's quicker to see that than to copy them all.
