@@ -103,6 +103,21 @@ test "a Pass/Fail heading doesn't make a die unchecked, or hide a failure" with 
   })
 }
 
+test "a form feed doesn't hide a WAFER line, or begin a new line" with scenarios {
+  log = "WAFER 1\nDIE 0 0\nBIN 1\n\u{c}WAFER 2\nDIE 0 0\nVDD_LEAK\u{c}FAIL\u{c}\nBIN 1\n"
+  stdout = """
+    Misbinned
+    Lot  Wafer  X  Y  Logged bin  Correct bin  Deciding test  Where
+    -    2      0  0  1           4            VDD_LEAK       w.log:5
+
+    2 dies: 1 correct, 1 misbinned, 0 duplicate, 0 unchecked
+
+    """
+  with_tool(() => {
+    expect audit_log("", log) == CommandResult { exit_code: 1, stdout }
+  })
+}
+
 test "the pass bin can be chosen" with scenarios {
   with_tool(() => {
     expect run_command("--tests tests.csv --pass-bin 0 -", input: "DIE 0 0\nBIN 0").exit_code == 0
