@@ -419,9 +419,9 @@ test "all that's printed for two logs agrees with a plain model" (
   pass_bin: SampleBin,
   style: u8,
 ) with scenarios {
-  marks = [" ", "\t", ",", "; ", ":", "=", " | ", "\",\""]
-  mark = marks[style % 8]
-  line_end = if style % 3 == 0 { "\r\n" } else { "\n" }
+  marks = [" ", "\t", ",", "; ", ":", "=", " | ", "\",\"", "\u{c}"]
+  mark = marks[style % 9]
+  line_end = if style % 2 == 0 { "\r\n" } else { "\n" }
   texts =
     [first, second].map(log => lines_of(log).map(line => line.fields().join(mark)).join(line_end))
 

@@ -76,6 +76,18 @@ test "a malformed line, or a log with no dies, is refused" {
   expect scan(["DIE 0 0\nBIN 1", each("", "LOT A")]) fails BadLog { line: none, .. }
 }
 
+test "a form feed, wherever it's put, is read as a space would be" {
+  log = "LOT A\nWAFER 2\nDIE X=0 Y=0\nPass/Fail\nCONT FAIL\nBIN 9\nDIE 0 1\nNEW FAIL\nBIN 1\n"
+  place = each(0..=log.size)
+  with_feed = ["{log[..place]}\u{c}{log[place..]}"]
+  expected = scan(["{log[..place]} {log[place..]}"]) catch BadLog(refusal) {
+    expect scan(with_feed) fails BadLog(same) and same == refusal
+    return
+  }
+
+  expect scan(with_feed) == expected
+}
+
 // A tester can die at any byte and then carry on, and `cat` can join a log to one that was cut.
 test "wherever a log breaks off and goes on with a die, neither die is mixed up with the other" {
   first = "LOT A\r\nDIE 0 0\n  10 CONT 3 V PASS\nFAIL,SCAN,7\nNEW PASS 2\nsite 2\nBIN 16\n"

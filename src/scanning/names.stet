@@ -7,7 +7,7 @@ pub const separators = ascii_set(" \t\r,;:=|\"")
 
 // The separators as README.md lists them, apart from the set that the code uses.
 pub spec fn is_separator(byte: u8) -> Bool {
-  byte is ' ' | '\t' | '\r' | ',' | ';' | ':' | '=' | '|' | '"'
+  byte is ' ' | '\t' | '\r' | '\u{c}' | ',' | ';' | ':' | '=' | '|' | '"'
 }
 
 // Whether the match has a separator or an end of the line on each side.

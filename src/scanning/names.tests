@@ -16,7 +16,7 @@ test "a name doesn't match inside a word that isn't listed" {
 test "case matters" { expect found_in("vdd_leak", ["VDD_LEAK"]) == [] }
 
 test "any separator ends a name" {
-  mark = each(" ", "\t", "\r", ",", ";", ":", "=", "|", "\"")
+  mark = each(" ", "\t", "\r", "\u{c}", ",", ";", ":", "=", "|", "\"")
   expect found_in("7{mark}SCAN{mark}3", ["SCAN"]) == ["SCAN"]
 }
 
@@ -55,7 +55,7 @@ test "every short line agrees with a search of every span" {
   }
 }
 
-fn is_listed_separator(byte: u8) -> Bool { " \t\r,;:=|\"".bytes.has(byte) }
+fn is_listed_separator(byte: u8) -> Bool { " \t\r\u{c},;:=|\"".bytes.has(byte) }
 
 test "no other byte ends a name" {
   finder = Finder.new(["SCAN"]) else panic("the names are valid")
@@ -96,7 +96,7 @@ fn expect_slow_answers(finder: Finder, line: [u8]) {
 }
 
 test "every short line agrees with a slow search, with any separator in it and in the names" {
-  mark = each(" ", "\t", "\r", ",", ";", ":", "=", "|", "\"")
+  mark = each(" ", "\t", "\r", "\u{c}", ",", ";", ":", "=", "|", "\"")
   names: List<Text> = ["A", "AA", "A_A", "A{mark}A", "A{mark}A{mark}A", "{mark}A", "A{mark}", mark]
   finder = Finder.new(names) else panic("the names are valid")
 
