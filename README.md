@@ -38,9 +38,9 @@ columns `test` and `bin` (the test's fail bin). Other columns are ignored.
 | `210 VDD_LEAK_HI 14.2 uA FAIL` | A result: any line with a test's name and `PASS` or `FAIL`, in any order. `Pass`, `pass`, `Fail` and `fail` work too. |
 | `BIN 4` | The soft bin that the tester assigned. Ends the record. |
 
-Other lines are ignored. Fields are separated by spaces, tabs or any of `, ; : = | "`. A test's name
-matches only whole fields, case included. It may span several, as `IDD LOW` does, and then wins over
-any shorter name inside it.
+Other lines are ignored. Fields are separated by spaces, tabs, form feeds or any of `, ; : = | "`. A
+form feed doesn't begin a new line. A test's name matches only whole fields, case included. It may
+span several, as `IDD LOW` does, and then wins over any shorter name inside it.
 
 A die is **unchecked** if its record has no `BIN` line, a failing line that names no listed test or
 several, a listed test with no result, or a line with both results. So is one whose record mentions

@@ -3,7 +3,7 @@ import extra/multi_search { Match, Searcher }
 
 // What may stand beside a name. Any other byte continues it, so that VDD_LEAK isn't found in
 // VDD_LEAK.HI or VDD_LEAK[3] either.
-pub const separators = ascii_set(" \t\r,;:=|\"")
+pub const separators = ascii_set(" \t\r\u{c},;:=|\"")
 
 // The separators as README.md lists them, apart from the set that the code uses.
 pub spec fn is_separator(byte: u8) -> Bool {
