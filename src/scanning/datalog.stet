@@ -4,7 +4,7 @@ pub module
 part datalog_spec, proofs/datalog
 
 import model { Bin, Die, Flaw, Location, Outcome, Program, Record, TestIndex }
-import ./lines { Vocabulary }
+import ./lines { Vocabulary, without_mark }
 
 // A log that can't be audited at all. A problem with just one die is a `Flaw` in its record.
 pub data BadLog { line: Size?, message: Text }
@@ -127,9 +127,6 @@ pub fn Scanner.add_line(edit self, bytes: [u8]) fails BadLog {
 
   @entries = proof_only(@entries + [next])
 }
-
-// Logs that were joined into one file can have a byte-order mark where each of them began.
-fn without_mark(line: [u8]) -> [u8] { line.strip_prefix("\u{feff}") else line }
 
 // Any lines that are added after this belong to the next log.
 pub fn Scanner.end_log(edit self) fails BadLog {

@@ -24,7 +24,7 @@ spec fn spells(name: Str, term: Term, program: Program) -> Bool {
 }
 
 // The first run of bytes that aren't separators.
-spec fn first_field(line: [u8]) -> [u8] {
+pub spec fn first_field(line: [u8]) -> [u8] {
   rest = line[line.find_where(byte => not is_separator(byte)) else line.size..]
   rest[..rest.find_where(byte => is_separator(byte)) else rest.size]
 }
