@@ -29,8 +29,11 @@
    VDD_LEAK_HI.
 4. No die appears in the report more than once. A die that was logged twice is listed as a
    duplicate, and as nothing else.
-5. A die is never called correct when its record is cut short or has a failure that can't be placed.
-   README.md lists the cases that the audit can't see.
+5. A die is never called correct when its record is cut short or has a failure that can't be placed
+   on a line that wasn't skipped. README.md lists the cases that the audit can't see.
+6. Whatever is ignored, every well-formed DIE line gives one record, with its own BIN line and every
+   failure of a listed test in it.
+7. A line that matches no TEXT of `--ignore` is classified just as it is without the option.
 
 ## Other rules
 - Lot and wafer ids are compared as text, so wafers `7` and `07` differ. Coordinates and bins are
@@ -47,6 +50,10 @@
 - A listed name may be `Pass/Fail`, or have that field in it, and still matches as any name does.
 - Outside a record, a line such as `Failed dies: 3` is ignored. Only the result FAIL stops the
   audit.
+- `--ignore` takes the next argument as its TEXT, even one that begins with a dash. A byte-order
+  mark at the start of a TEXT is dropped, as it is at the start of a line.
+- A record with no BIN line lasts until the next LOT, WAFER or DIE line, so `--ignore` treats a
+  footer after it as inside that record.
 - An unchecked die is shown with the first problem in its record.
 - Within each section of the report, dies are in the order in which they were first logged.
 - A test list is refused if a name is repeated, is empty, has a line break, or is exactly a keyword

@@ -55,11 +55,41 @@ A malformed `LOT`, `WAFER`, `DIE` or `BIN` line, a `FAIL` or `BIN` outside a rec
 no dies stops the audit. So does a line inside a record that ends with a `DIE` line, as
 `200 VDD_LEDIE 3 4` does, since the log may have broken off there and gone on with another die.
 
+### Skipping harmless lines
+Nothing in a log tells the harmless `failing pins: IO3` from `Failing test: NEW_T`. So if a note
+makes dies unchecked, a header or a footer stops the audit, or `WAFER START` is taken for a wafer,
+give the start of that line to `--ignore TEXT`, as many times as you need:
+
+    $ tmp/main --tests examples/tests.csv --ignore "failing pins" --ignore "Stop on fail" \
+        --ignore "Pass:" --ignore "WAFER START" examples/wafer08.log
+    Misbinned
+    Lot   Wafer  X  Y  Logged bin  Correct bin  Deciding test  Where
+    A123  08     1  0  4           9            CONT_OPEN      examples/wafer08.log:9
+
+    2 dies: 1 correct, 1 misbinned, 0 duplicate, 0 unchecked
+
+**Careful: `--ignore` can hide the failure of a test that isn't listed.** With `--ignore 210`, the
+line `210 NEW_T FAIL` is skipped, and its die can be called correct. So give as much of the harmless
+line as you can.
+
+TEXT is split into fields as a log's line is, and needs at least one. A line matches if those are
+its first fields, in order and in full, case included. The separators don't matter, so
+`failing pins` matches `  failing  pins: IO3`, but not `failing pins2` or `no failing pins`.
+
+A line that matches is skipped. It makes no die unchecked, doesn't stop the audit and names no lot
+or wafer, but it still counts in line numbers. These are read as usual, even if they match:
+- A well-formed `DIE` or `BIN` line.
+- Inside a record, a line that names a listed test, has `LOT`, `WAFER`, `DIE` or `BIN` as its first
+  field, or ends with a `DIE` line.
+
+Outside a record any other line can be skipped, even a tally such as `Total VDD_LEAK FAIL 3`.
+
 ### What the audit can't see
 It can call a die correct in spite of any of these:
 - A failure on a line with no mention of one and no listed name as a field, such as `NEW_T NG`,
   `NEW_T Pass/Fail: F` or `[VDD_LEAK] [F]`, or on a line that says `PASS` and not the word `fail` or
   `failed`.
+- A failure on a line that `--ignore` skipped.
 - A failure after the die's `BIN` line that isn't written as `FAIL`, such as `VDD_LEAK FAILED`.
 - An unlisted test that fails on a line that names one listed test. With only `IDD` listed,
   `IDD LOW FAIL` counts as a failure of `IDD`.
@@ -81,10 +111,18 @@ no match is inside a longer whole name, and a whole name is only left out if it'
 - Any other line that says FAIL is a failure of the one listed test that it names. If it names none
   or several, or also says PASS, it's a flaw.
 - A listed name, such as `WAFER ID`, is never read as a `LOT` or `WAFER` line.
-- Inside a record, a line that names a listed test or has the letters `fail` is only skipped if it
-  says PASS. The letters in a `Pass/Fail` field don't count, and are never taken for such a mention.
+- Inside a record, a line that names a listed test or has the letters `fail` is only passed over if
+  it says PASS. The letters in a `Pass/Fail` field don't count, and are never taken for a mention of
+  a failure.
 
-**Records.** These hold for the lines as they were classified:
+**`--ignore`.** These hold for the fields that each TEXT was split into, and for the names, `DIE`
+lines and `BIN` lines that were recognized:
+- A line is skipped exactly when it matches and isn't one of the exceptions above. Then it only
+  counts in the line numbers. Any other line is classified as it is without the option.
+- Whatever is ignored, no `DIE` or `BIN` line is skipped. Inside a record, nor is a listed test's
+  failure or a `LOT` or `WAFER` line, and two records that ran together still stop the audit.
+
+**Records.** These hold for the lines that weren't skipped, as they were classified:
 - Each `DIE` line gives exactly one record, with that line's coordinates and place, and the lot and
   wafer that its own log last named.
 - The record has its first flaw, if it has any. Otherwise it's flawed if it has no `BIN` line, and
@@ -114,7 +152,8 @@ no match is inside a longer whole name, and a whole name is only left out if it'
 - That the search library finds just the names that are there. It's compared with a slow search,
   with every separator.
 - Reading the test list, including its order, its bins and the names that are reserved.
-- Reading the options, and passing each log's lines and name on to the proved code.
+- Reading the options, splitting each `--ignore` TEXT into fields, and passing those and each log's
+  lines and name on to the proved code.
 - Reading the ids and numbers on `LOT`, `WAFER`, `DIE` and `BIN` lines.
 - Spotting the word `fail` or `failed` on a line that says PASS, and a `DIE` line at the end of
   another line.

@@ -1,4 +1,4 @@
-// binaudit --tests FILE [--pass-bin N] LOG...
+// binaudit --tests FILE [--pass-bin N] [--ignore TEXT]... LOG...
 import cli
 import io
 import model { Bin, Program, Record }
@@ -6,18 +6,28 @@ import system
 import binning/audit
 import binning/report
 import scanning/datalog
+import scanning/ignore { Prefix }
 import scanning/test_list
 
 // Lists the dies whose logged soft bin isn't the bin of their earliest failing test.
 data Options {
-  tests: cli.File,    // a CSV file with the columns test and bin, in execution order
-  pass_bin: Bin = 1,  // the bin of a die that fails no test
-  logs: Logs,         // the datalogs, or - for standard input
+  tests: cli.File,       // a CSV file with the columns test and bin, in execution order
+  pass_bin: Bin = 1,     // the bin of a die that fails no test
+  ignore: IgnoredTexts,  // skip lines that begin with TEXT, even an unlisted test's failure
+  logs: Logs,            // the datalogs, or - for standard input
 }
 
 type Logs = List<cli.FileOrDash> where it.size > 0
 
-Options is cli.Cli { tests as "--tests FILE", logs as "LOG" }
+type IgnoredTexts = List<cli.AnyText>
+  where it.all(text => prefix_of(text) is not none), "TEXT has to have at least one field"
+
+// A log needn't be UTF-8, so it's compared with the very bytes that were typed.
+fn prefix_of(text: cli.AnyText) -> Prefix? { Prefix.parse(system.raw_name_bytes(text.text())) }
+
+Options is cli.Cli {
+  tests as "--tests FILE", ignore as "--ignore TEXT", logs as "LOG"
+}
 
 const exit_clean: u8 = 0
 const exit_findings: u8 = 1
@@ -47,7 +57,8 @@ fn read_records(options: Options, program: Program) -> List<Record> {
       and datalog.Scanner.add_line never failed
   }
 
-  var scanner = datalog.Scanner.new(program)
+  ignored = options.ignore.map(text => prefix_of(text) else panic("each TEXT has a field"))
+  var scanner = datalog.Scanner.new(program, ignored)
     else fail bad_input(options.tests.text(), none, "the test names are too large to search for")
 
   for log in options.logs {

@@ -232,6 +232,21 @@ test "--ignore can't hide that two records ran together" with scenarios {
   })
 }
 
+test "a TEXT with no field is bad input" with scenarios {
+  options = each("--ignore ' : '", "--ignore ''", "--ignore Total --ignore=,")
+  with_tool(() => {
+    expect audit_log(options, "DIE 0 0\nBIN 1\n")
+      == refusal("--ignore: TEXT has to have at least one field (see --help)")
+  })
+}
+
+test "a TEXT may begin with a dash, and a line with a byte-order mark" with scenarios {
+  with_tool(() => {
+    expect audit_log("--ignore '-- FAIL LOG'", "\u{feff}-- FAIL LOG --\nDIE 0 0\nBIN 1\n")
+      == CommandResult { stdout: "1 die: 1 correct, 0 misbinned, 0 duplicate, 0 unchecked\n" }
+  })
+}
+
 test "a record that runs into the next die's isn't called correct" with scenarios {
   log = "DIE 0 0\n  100 CO" + "DIE 1 0\n  100 CONT PASS\nBIN 1\n"
   with_tool(() => {

@@ -4,6 +4,7 @@ pub module
 part datalog_spec, proofs/datalog
 
 import model { Bin, Die, Flaw, Location, Outcome, Program, Record, TestIndex }
+import ./ignore { Prefix }
 import ./lines { Vocabulary, without_mark }
 
 // A log that can't be audited at all. A problem with just one die is a `Flaw` in its record.
@@ -28,6 +29,7 @@ type Log {
 
 pub type Scanner {
   vocabulary: Vocabulary,
+  ignored: List<Prefix>,
   log: Log,
   pub readonly records: List<Record> = [],
   pub readonly entries: ProofOnly<List<Entry>> = proof_only([]),  // all that has been read
@@ -41,26 +43,33 @@ pub type Scanner {
   claim @log.lot == current_lot(@entries) and @log.wafer == current_wafer(@entries)
 
 // Returns none if a test's name is empty, or if the names are too large to search for.
-pub fn Scanner.new(program: Program) -> Scanner? {
+pub fn Scanner.new(program: Program, ignored: [Prefix] = []) -> Scanner? {
   claim if result is some(scanner) {
     scanner.vocabulary.is_for(program)
+      and identical(scanner.ignored, ignored)
       and scanner.entries.is_empty()
       and scanner.log.location == Location { log: 0, line: 0 }
   }
 
   Scanner {
     vocabulary: try Vocabulary.new(program),
+    ignored,
     log: Log { location: Location { log: 0, line: 0 } },
   }
 }
 
 pub fn Scanner.add_line(edit self, bytes: [u8]) fails BadLog {
-  claim identical(@vocabulary, old @vocabulary)
+  claim identical(@vocabulary, old @vocabulary) and identical(@ignored, old @ignored)
   claim @log.location.log == old @log.location.log
     and @log.location.line == old @log.location.line + 1
 
-  // A line is refused only if it's malformed, needs a record and has none, or joins two records.
-  claim if @vocabulary.classify(without_mark(bytes)) returns line {
+  // A line that's skipped only counts in the line numbers.
+  spec is_skipped = (old @ignored).any(prefix => prefix.matches(without_mark(bytes)))
+    and (old @vocabulary).may_skip(without_mark(bytes), is_in_record(old @entries))
+  claim if is_skipped { succeeds and @entries == old @entries }
+
+  // Any other is refused only if it's malformed, needs a record and has none, or joins two records.
+  claim if not is_skipped and @vocabulary.classify(without_mark(bytes)) returns line {
     if needs_record(line) and not is_in_record(old @entries) {
       fails
     } else if is_in_record(old @entries) and @vocabulary.hides_die_line(without_mark(bytes)) {
@@ -70,9 +79,25 @@ pub fn Scanner.add_line(edit self, bytes: [u8]) fails BadLog {
     }
   }
 
-  claim if @vocabulary.classify(without_mark(bytes)) fails _ { fails }
+  claim if not is_skipped and @vocabulary.classify(without_mark(bytes)) fails _ { fails }
+
+  // The harms to rule out: --ignore hides a DIE line, a BIN line, the end of a record or a listed
+  // test's failure in it, or lets one record run into the next.
+  claim if succeeds and @vocabulary.classify(without_mark(bytes)) returns line {
+    if line is :die(_, _) | :bin(_)
+        or (is_in_record(old @entries) and line is :failure(_) | :lot(_) | :wafer(_)) {
+      @entries == old @entries + [Entry { line, location: @log.location }]
+    }
+  }
+
+  claim if is_in_record(old @entries) and @vocabulary.hides_die_line(without_mark(bytes)) { fails }
 
   @log.location.line += 1
+  if @ignored.any(prefix => prefix.matches(without_mark(bytes)))
+      and @vocabulary.may_skip(without_mark(bytes), @log.open is not none) {
+    return
+  }
+
   here = @log.location
   line = @vocabulary.classify(without_mark(bytes)) catch keyword {
     fail BadLog { line: here.line, message: keyword.expected }
@@ -130,7 +155,7 @@ pub fn Scanner.add_line(edit self, bytes: [u8]) fails BadLog {
 
 // Any lines that are added after this belong to the next log.
 pub fn Scanner.end_log(edit self) fails BadLog {
-  claim identical(@vocabulary, old @vocabulary)
+  claim identical(@vocabulary, old @vocabulary) and identical(@ignored, old @ignored)
   claim if succeeds {
     @entries == old @entries + [Entry { line: none, location: old @log.location }]
       and @log.location.log == old @log.location.log + 1

@@ -128,6 +128,31 @@ pub fn Vocabulary.hides_die_line(self, line: [u8]) -> Bool {
     and not is_in_name(start, @finder.find_all(line))
 }
 
+// Whether --ignore may skip the line, if it matches.
+pub fn Vocabulary.may_skip(self, line: [u8], is_in_record: Bool) -> Bool {
+  claim if is_in_record {
+    result
+      == not (Keyword.all.any(keyword => first_field(line) == keyword.spelling.bytes)
+        or @finder.find_all(line).any(each => @terms.get(each.index) is some(:test(_)))
+        or @hides_die_line(line))
+  }
+
+  claim if not is_in_record {
+    result == not (@classify(line) returns reading and reading is :die(_, _) | :bin(_))
+  }
+
+  if not is_in_record {
+    reading = @classify(line) catch _ { return true }
+    return reading is not :die(_, _) | :bin(_)
+  }
+
+  start = line.skip(0, separators)
+  end = start + line[start..].find_in_or_end(separators)
+  not Keyword.all.any(keyword => keyword.spelling.bytes == line[start..end])
+    and not @finder.find_all(line).any(each => @terms[each.index] is :test(_))
+    and not @hides_die_line(line)
+}
+
 fn is_in_name(at: Int, found: [Match]) -> Bool { found.any(name => name.start <= at < name.end) }
 
 fn parse_after(keyword: Keyword, rest: [u8]) -> Line? {
