@@ -232,6 +232,16 @@ test "--ignore can't hide that two records ran together" with scenarios {
   })
 }
 
+test "the error for a FAIL outside a record mentions --ignore, and so does the help"
+    with scenarios {
+  message = "w.log:4: FAIL outside a die's record, which runs from DIE to BIN "
+    + "(if the line is harmless, skip it with --ignore)"
+  with_tool(() => {
+    expect audit_log("", "DIE 0 0\nVDD_LEAK PASS\nBIN 1\nPass: 1 Fail: 0\n") == refusal(message)
+    expect run_command("--help").stdout.contains("--ignore TEXT")
+  })
+}
+
 test "a TEXT with no field is bad input" with scenarios {
   options = each("--ignore ' : '", "--ignore ''", "--ignore Total --ignore=,")
   with_tool(() => {
@@ -433,7 +443,10 @@ fn model_records(log: [SampleLine], name: Str, pass_bin: Int) -> List<ModelRecor
     opener = log[..at].last_where(each => each is :lot(_) | :wafer(_) | :die(_, _) | :bin(_))
     if opener is not some(:die(_, _)) and line is :bin(_) | :result(_, false) {
       word = if line is :bin(_) { "BIN" } else { "FAIL" }
-      fail Refused { message: "{place}: {word} outside a die's record, which runs from DIE to BIN" }
+      hint = if line is :bin(_) { "" } else { " (if the line is harmless, skip it with --ignore)" }
+      fail Refused {
+        message: "{place}: {word} outside a die's record, which runs from DIE to BIN{hint}",
+      }
     }
 
     if line is :lot(_) { lot = line.fields()[1] }

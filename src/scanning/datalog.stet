@@ -126,17 +126,17 @@ pub fn Scanner.add_line(edit self, bytes: [u8]) fails BadLog {
       @log.has_dies = true
     }
     :bin(bin) => {
-      if @log.open is none { fail outside_a_die("BIN", here) }
+      if @log.open is none { fail stray_bin(here) }
       close_die(edit @log.open, edit @records, bin)
     }
     :failure(test) => {
-      edit open = @log.open else fail outside_a_die("FAIL", here)
+      edit open = @log.open else fail stray_failure(here)
       open.failures.push(test)
     }
     :unclear(flaw, says_fail) => if edit @log.open is some(open) {
       if open.first_flaw is none { open.first_flaw = (flaw, here) }
     } else if says_fail {
-      fail outside_a_die("FAIL", here)
+      fail stray_failure(here)
     }
     :other => {}
   }
@@ -196,9 +196,16 @@ fn close_die(edit open: OpenDie?, edit records: List<Record>, logged_bin: Bin?) 
   records.push(Record { die, location, outcome })
 }
 
-fn outside_a_die(word: Str, location: Location) -> BadLog {
+const outside_a_die = "outside a die's record, which runs from DIE to BIN"
+
+// --ignore never skips a BIN line, so only the error for a FAIL suggests it.
+fn stray_bin(location: Location) -> BadLog {
+  BadLog { line: location.line, message: "BIN {outside_a_die}" }
+}
+
+fn stray_failure(location: Location) -> BadLog {
   BadLog {
     line: location.line,
-    message: "{word} outside a die's record, which runs from DIE to BIN",
+    message: "FAIL {outside_a_die} (if the line is harmless, skip it with --ignore)",
   }
 }
