@@ -1,24 +1,7 @@
 # Notes
 
 ## Open questions about the spec
-- **What does a raw datalog look like?** SPEC.md gives no format and no sample. The auditor reads a
-  line-based text log, which README.md describes. A tester that writes another needs a converter.
-- **What's the bin of a die that failed a test that isn't in the test list?** A patched program can
-  add a test, and its place in the order is then unknown. The auditor doesn't guess. It lists the
-  die as unchecked, as it does one whose record has no bin or has a result that it can't read.
-- **How else do testers write a failure?** A line that mentions `fail` and can't be read makes its
-  die unchecked, even a harmless one such as `Failures: 0`. But a line with neither those letters
-  nor a listed name as a field, such as `NEW_T NG` or `[VDD_LEAK] [F]`, looks like a comment and is
-  ignored. Rule 5 can't cover those until we know the spellings.
-- **Can a result come after its die's BIN line?** We assume not. There `VDD_LEAK FAIL` stops the
-  audit, but `VDD_LEAK FAILED` is ignored as a footer would be, and the die can be called correct.
-- **Can a test's name have a space or a colon in it?** We assume so. Then an unlisted `IDD LOW`
-  can't be told from the listed `IDD` and another field, and its failure is put down to `IDD`.
-- **Does every log end with a line break?** One that doesn't is accepted. So a log that's cut off
-  inside its last bin number looks whole, which rule 5 can't cover either.
-- **Which is the pass bin?** Bin 1, unless the engineer names another.
-- **When are two records the same die?** When the lot, the wafer and both coordinates are the same,
-  whichever logs they're in. So a deliberate retest is listed as a duplicate too.
+None.
 
 ## Rules that must always hold
 1. A die's correct bin is the bin of its earliest failing test in program order, whatever order the

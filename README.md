@@ -26,17 +26,24 @@ Name as many logs as you like, or `-` for standard input. The pass bin is 1, unl
 `--pass-bin N`. The exit code is 0 if every die is correct, 1 if any is listed, 2 for bad input
 and 3 if the report couldn't be written.
 
+Two records are of the same die if they have the same lot, wafer and coordinates, whichever logs
+they're in. So a deliberate retest is listed as a **duplicate**, as is every die of a log that's
+named twice.
+
 ## The test list
 A CSV file in UTF-8, with a row for each test in execution order. It needs a header with the
-columns `test` and `bin` (the test's fail bin). Other columns are ignored.
+columns `test` and `bin` (the test's fail bin). Other columns are ignored. A name may have spaces
+and colons in it.
 
 ## The datalogs
+A log is text, with the lines below. A tester that writes another format needs a converter.
+
 | Line | Meaning |
 |-|-|
 | `LOT A123`, `WAFER 07` | Optional. They apply to the dies that follow in the same file. |
 | `DIE X=3 Y=-4` or `DIE 3 -4` | Begins a die's record. |
 | `210 VDD_LEAK_HI 14.2 uA FAIL` | A result: any line with a test's name and `PASS` or `FAIL`, in any order. `Pass`, `pass`, `Fail` and `fail` work too. |
-| `BIN 4` | The soft bin that the tester assigned. Ends the record. |
+| `BIN 4` | The soft bin that the tester assigned. Ends the record, so the die's results have to come before it. |
 
 Other lines are ignored. Fields are separated by spaces, tabs, form feeds or any of `, ; : = | "`. A
 form feed doesn't begin a new line. A test's name matches only whole fields, case included. It may
@@ -45,8 +52,9 @@ span several, as `IDD LOW` does, and then wins over any shorter name inside it.
 A die is **unchecked** if its record has no `BIN` line, a failing line that names no listed test or
 several, a listed test with no result, or a line with both results. So is one whose record mentions
 a failure in some other way, as `NEW_T FAILED` and `[VDD_LEAK] [FAIL]` do. On a line with no result,
-the letters `fail` are enough for that, in any case. On a line that passes, it takes the word `fail`
-or `failed` outside a listed name, so `FAIL_COUNT=0 PASS` still passes.
+the letters `fail` are enough for that, in any case, even in a harmless `Failures: 0`. On a line
+that passes, it takes the word `fail` or `failed` outside a listed name, so `FAIL_COUNT=0 PASS`
+still passes.
 
 `Pass/Fail`, as a whole field and in any case, is neither a result nor a mention of a failure. The
 rest of its line is read as usual, so `VDD_LEAK Pass/Fail: PASS` passes.
@@ -94,7 +102,8 @@ It can call a die correct in spite of any of these:
 - An unlisted test that fails on a line that names one listed test. With only `IDD` listed,
   `IDD LOW FAIL` counts as a failure of `IDD`.
 - A log that's cut off between two records, or inside its last bin number, so that `BIN 12` reads as
-  `BIN 1`. A record only counts as cut short if it has no `BIN` line.
+  `BIN 1`. A record only counts as cut short if it has no `BIN` line, and a log with no final line
+  break is trusted.
 
 It also misses a `LOT` or `WAFER` line that's written another way, as `Wafer 2` is, or that's stuck
 to the end of a line that broke off. The dies after it stay in the lot and wafer before, where they
@@ -105,15 +114,16 @@ may show as duplicates.
 search library finds just the names that are there, which is only tested: a match spells its name,
 no match is inside a longer whole name, and a whole name is only left out if it's inside a match.
 
-**Lines.** These rest on the search in the same way. A *flaw* is what makes a die unchecked.
+**Lines.** These rest on the search in the same way, and are for lines that `--ignore` doesn't skip.
+A *flaw* is what makes a die unchecked.
 - Only a line that begins with `LOT`, `WAFER`, `DIE` or `BIN` is read as one. Such a line is never
   read as anything else, unless the keyword is part of a test's name.
 - Any other line that says FAIL is a failure of the one listed test that it names. If it names none
   or several, or also says PASS, it's a flaw.
 - A listed name, such as `WAFER ID`, is never read as a `LOT` or `WAFER` line.
 - Inside a record, a line that names a listed test or has the letters `fail` is only passed over if
-  it says PASS. The letters in a `Pass/Fail` field don't count, and are never taken for a mention of
-  a failure.
+  it says PASS. The letters in a `Pass/Fail` field don't count, and a line with no others is never
+  taken to mention a failure.
 
 **`--ignore`.** These hold for the fields that each TEXT was split into, and for the names, `DIE`
 lines and `BIN` lines that were recognized:
@@ -160,8 +170,9 @@ lines and `BIN` lines that were recognized:
 - That good input is accepted, that a log with no dies isn't, the error messages, and exit code 2.
 - The report's headings and padding, and that `main` exits with the code that was worked out.
 
-Whole audits are compared with plain models, and a script checks every row for a lot of 100,000
-dies. Measured by hand, a million dies in 600 MB of logs took 3 seconds and 630 MB of memory.
+Whole audits are compared with plain models, and those with `--ignore` with an audit of the same log
+with the skipped lines left blank. A script checks every row for a lot of 100,000 dies. Measured
+by hand, a million dies in 600 MB of logs took 3 seconds and 630 MB of memory.
 
 Indexes and sums that aren't proved safe are checked at run time, so a bug there would stop the
 audit with a panic. The proofs are about calls that don't panic.
