@@ -204,11 +204,14 @@ inline fn Vocabulary.classify_result(self, line: [u8], found: [Match]) -> Line {
   :failure(named else return :unclear(:unknown_test, says_fail))
 }
 
+const letter_f = ascii_set("Ff")
+
 // Whether the letters "fail" are anywhere in the line but a Pass/Fail heading, in any case.
 fn mentions_fail(line: [u8]) -> Bool {
   claim result == has_letters_fail(line)
 
-  any at in 0..line.size {
+  first = line.find_in(letter_f) else return false
+  any at in first..line.size {
     line[at..].starts_with_no_case_ascii("fail") and not is_in_heading(line, at)
   }
 }
@@ -223,7 +226,6 @@ fn is_in_heading(line: [u8], at: Size) -> Bool {
   text.equals_no_case_ascii("pass/fail") and is_whole(line, start, end)
 }
 
-const letter_f = ascii_set("Ff")
 const word_letters = ascii_set_where(c => c is 'A'..='Z' | 'a'..='z' | '0'..='9' | '_')
 
 // Whether the line has the word "fail" or "failed", in any case, outside the names that were found
