@@ -5,23 +5,30 @@ None.
 
 ## Rules that must always hold
 1. A die's correct bin is the bin of its earliest failing test in program order, whatever order the
-   failures were logged in. A die with no failing test gets the pass bin.
+   failures were logged in. A die with no failing test gets the pass bin, unless the map holds it.
 2. Every die whose logged bin disagrees is listed, with both bins and the test that decided. No die
    whose bin agrees is called misbinned.
 3. A test name matches only in full, and the longest name wins: VDD_LEAK never matches inside
    VDD_LEAK_HI.
-4. No die appears in the report more than once. A die that was logged twice is listed as a
+4. No die appears in the report more than once. A die that was logged twice is listed there as a
    duplicate, and as nothing else.
 5. A die is never called correct when its record is cut short or has a failure that can't be placed
    on a line that wasn't skipped. README.md lists the cases that the audit can't see.
 6. Whatever is ignored, every well-formed DIE line gives one record, with its own BIN line and every
    failure of a listed test in it.
 7. A line that matches no TEXT of `--ignore` is classified just as it is without the option.
+8. The map gives the pass bin only to a die whose standing record is whole, has no problem, and has
+   a result for every listed test.
+9. Every die has exactly one row in the map, and any bin in it follows first-fail order on the
+   standing record alone.
+10. A die's standing record is its only one. With `--retests`, it's the last one of a die that has
+    both a lot and a wafer id. Any other die has none, and the map holds it as a duplicate.
 
 ## Other rules
 - Lot and wafer ids are compared as text, so wafers `7` and `07` differ. Coordinates and bins are
   compared as numbers, and a bin is 0 or more.
-- Dies with no LOT or WAFER line are all in one unnamed lot or wafer, shown as `-`, across all logs.
+- Dies with no LOT or WAFER line are all in one unnamed lot or wafer, across all logs. The report
+  shows it as `-`.
 - LOT, WAFER, DIE and BIN count only in capitals, and only at the start of a line.
 - A listed name such as `WAFER ID` is that test, and not a WAFER or LOT line. But a well-formed DIE
   or BIN line is always one, even if a test is called `BIN 2`.
@@ -43,3 +50,8 @@ None.
   or a result, such as BIN or FAIL. Tests may share a bin, and it may be the pass bin.
 - A test list is also refused if it has two `test` or two `bin` columns, or a row with more or fewer
   cells than the header.
+- A die that fails a test whose fail bin is the pass bin needs a result for every test too, or the
+  map holds it.
+- In the map, a carriage return counts as a line break, so a cell that has one is quoted. Cells are
+  otherwise exact: nothing is escaped for a terminal or a spreadsheet.
+- With `--retests`, a log that's named twice counts as a retest of each of its dies.
