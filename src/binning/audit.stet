@@ -15,7 +15,7 @@ fn judge(program: Program, record: Record) -> Verdict {
   claim is_verdict_on(result, program, record)
 
   match record.outcome {
-    :flawed(flaw, location) => :unchecked(flaw, location)
+    :flawed(flaw, location, _) => :unchecked(flaw, location)
     :complete(failures, logged_bin) => {
       derived = derive(program, failures)
       if derived.bin == logged_bin { return :correct }
@@ -26,7 +26,7 @@ fn judge(program: Program, record: Record) -> Verdict {
 
 spec fn is_verdict_on(verdict: Verdict, program: Program, record: Record) -> Bool {
   match record.outcome {
-    :flawed(flaw, location) => verdict == :unchecked(flaw, location)
+    :flawed(flaw, location, _) => verdict == :unchecked(flaw, location)
     :complete(failures, logged_bin) => match verdict {
       :correct =>
         is_first_fail(Derived { bin: logged_bin, deciding_test: failures.min() }, program, failures)

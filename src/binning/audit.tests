@@ -26,7 +26,7 @@ test "a die is misbinned only if its bin disagrees" {
 }
 
 test "a die with a flawed record is unchecked" {
-  expect verdicts_on([(origin, :flawed(:no_bin, at(7)))]) == [:unchecked(:no_bin, at(7))]
+  expect verdicts_on([(origin, :flawed(:no_bin, at(7), none))]) == [:unchecked(:no_bin, at(7))]
 }
 
 test "a die that was logged again is only a duplicate, whatever its records say" {
@@ -34,7 +34,7 @@ test "a die that was logged again is only a duplicate, whatever its records say"
     (origin, :complete([0], 1)),
     (Die { ..origin, x: 1 }, :complete([], 1)),
     (origin, :complete([], 1)),
-    (origin, :flawed(:no_bin, at(3))),
+    (origin, :flawed(:no_bin, at(3), none)),
   ]) == [:duplicate([at(0), at(2), at(3)]), :correct]
 }
 

@@ -29,7 +29,7 @@ pub table Flaw | message: Str {
 
 pub type Outcome =
   | complete(failures: List<TestIndex>, logged_bin: Bin)
-  | flawed(flaw: Flaw, location: Location)
+  | flawed(flaw: Flaw, location: Location, logged_bin: Bin?)
 
 // What a log says of one die. A die that was logged twice has two records.
 pub data Record { die: Die, location: Location, outcome: Outcome }

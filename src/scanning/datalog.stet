@@ -188,8 +188,8 @@ pub fn Scanner.end_log(edit self) fails BadLog {
 fn close_die(edit open: OpenDie?, edit records: List<Record>, logged_bin: Bin?) {
   OpenDie { die, location, failures, first_flaw } = open.take() else return
   outcome: Outcome = match (first_flaw, logged_bin) {
-    (some((flaw, flawed_line)), _) => :flawed(flaw, flawed_line)
-    (none, none) => :flawed(:no_bin, location)
+    (some((flaw, flawed_line)), _) => :flawed(flaw, flawed_line, logged_bin)
+    (none, none) => :flawed(:no_bin, location, none)
     (none, some(bin)) => :complete(failures, bin)
   }
 

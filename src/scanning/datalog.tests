@@ -27,7 +27,7 @@ test "a record has the die, its failures in log order, and its bin" {
 
 test "failures and flaws don't carry over to the next die" {
   expect outcomes("DIE 0 0\nCONT FAIL\nNEW FAIL\nBIN 9\nDIE 0 1\nCONT PASS\nBIN 1")
-    == [:flawed(:unknown_test, at(3)), :complete([], 1)]
+    == [:flawed(:unknown_test, at(3), 9), :complete([], 1)]
 }
 
 test "a test that fails and then passes has still failed" {
@@ -43,11 +43,16 @@ test "a lot and a wafer last until they're replaced or the log ends" {
 
 test "a record that's cut short has no bin" {
   next = each("", "DIE 0 1\nBIN 1", "WAFER 2", "LOT B")
-  expect outcomes("DIE 0 0\nCONT FAIL\n{next}")[0] == :flawed(:no_bin, at(1))
+  expect outcomes("DIE 0 0\nCONT FAIL\n{next}")[0] == :flawed(:no_bin, at(1), none)
 }
 
 test "a record keeps its first flaw" {
-  expect outcomes("DIE 0 0\nCONT\nNEW FAIL") == [:flawed(:no_result, at(2))]
+  expect outcomes("DIE 0 0\nCONT\nNEW FAIL") == [:flawed(:no_result, at(2), none)]
+}
+
+test "a flawed record keeps its own bin" {
+  expect outcomes("DIE 0 0\nCONT\nBIN 7\nDIE 0 1\nCONT")
+    == [:flawed(:no_result, at(2), 7), :flawed(:no_result, at(5), none)]
 }
 
 test "a failure or a bin that belongs to no die is refused" {

@@ -65,13 +65,17 @@ spec fn first_flaw_in(body: [Entry]) -> (Flaw, Location)? {
     .first()
 }
 
+spec fn bin_on(entry: Entry) -> Bin? {
+  if entry.line is some(:bin(bin)) { bin } else { none }
+}
+
 // `body` is what comes between a record's DIE line and `last`, which ends it.
 spec fn has_outcome_of(record: Record, body: [Entry], last: Entry) -> Bool {
   if first_flaw_in(body) is some((flaw, location)) {
-    return record.outcome == :flawed(flaw, location)
+    return record.outcome == :flawed(flaw, location, bin_on(last))
   }
 
-  some(:bin(bin)) = last.line else return record.outcome == :flawed(:no_bin, record.location)
+  bin = bin_on(last) else return record.outcome == :flawed(:no_bin, record.location, none)
   record.outcome is :complete(failures, logged_bin)
     and failures == failures_in(body)
     and logged_bin == bin

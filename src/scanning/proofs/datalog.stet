@@ -62,9 +62,9 @@ spec fn closes(open: OpenDie, last: Entry, record: Record) -> Bool {
   record.die == open.die
     and record.location == open.location
     and match (open.first_flaw, last.line) {
-      (some((flaw, location)), _) => record.outcome == :flawed(flaw, location)
+      (some((flaw, location)), _) => record.outcome == :flawed(flaw, location, bin_on(last))
       (none, some(:bin(bin))) => record.outcome == :complete(open.failures, bin)
-      else => record.outcome == :flawed(:no_bin, open.location)
+      else => record.outcome == :flawed(:no_bin, open.location, none)
     }
 }
 
