@@ -138,7 +138,7 @@ pub fn Scanner.add_line(edit self, bytes: [u8]) fails BadLog {
     } else if says_fail {
       fail stray_failure(here)
     }
-    :other => {}
+    :pass(_) | :other => {}
   }
 
   spec next = Entry { line, location: here }

@@ -10,9 +10,10 @@ pub type Line =
   | wafer(Text)
   | die(x: Int, y: Int)
   | bin(Bin)
+  | pass(TestIndex)
   | failure(TestIndex)
   | unclear(flaw: Flaw, says_fail: Bool)
-  | other  // a test that passed, or a line that isn't about a test
+  | other  // a pass of no listed test or of several, or a line that isn't about a test
 
 // A keyword that begins a line. A line that doesn't go on as it should fails with its keyword.
 pub table Keyword | spelling: Str | expected: Str {
@@ -93,9 +94,13 @@ pub fn Vocabulary.classify(self, line: [u8]) -> Line {
     @is_reading_of(result, line, @finder.find_all(line))
   }
 
-  // The harms to rule out: a failure is skipped, or is made up.
+  // The harms to rule out: a failure is skipped, or a pass or a failure is made up.
   claim if succeeds and @finder.is_exact_on(line) and result is :other and has_letters_fail(line) {
     @spells_out(line, :pass)
+  }
+
+  claim if succeeds and @finder.is_exact_on(line) and result is :pass(test) {
+    @spells_out(line, :test(test)) and @spells_out(line, :pass)
   }
 
   claim if succeeds and @finder.is_exact_on(line) and result is :failure(test) {
@@ -196,7 +201,8 @@ inline fn Vocabulary.classify_result(self, line: [u8], found: [Match]) -> Line {
 
     // A line that passes needs a clearer sign, since it may have a field such as FAIL_COUNT=0.
     may_have_failed = if says_pass { has_fail_word(line, found) } else { mentions_fail(line) }
-    return if may_have_failed { :unclear(:unread_fail, says_fail) } else { :other }
+    if may_have_failed { return :unclear(:unread_fail, says_fail) }
+    return if named is some(test) and not names_many { :pass(test) } else { :other }
   }
 
   if says_pass { return :unclear(:both_results, says_fail) }

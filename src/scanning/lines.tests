@@ -30,13 +30,16 @@ test "a failing line gives its test, whatever else is on it" {
   expect classify(concat(["VDD_LEAK 3 ", [u8(0xb5)], "A FAIL"])) == :failure(0)  // µ in Latin-1
 }
 
-test "a passing line is skipped, even for a test that isn't listed" {
-  expect classify(each("VDD_LEAK PASS", "VDD_LEAK Pass", "VDD_LEAK pass", "NEW PASS")) == :other
+test "a passing line gives its test, if it names just one that's listed" {
+  expect classify(each("VDD_LEAK PASS", "VDD_LEAK Pass", "VDD_LEAK pass")) == :pass(0)
+  expect classify(each("pass VDD_LEAK", "VDD_LEAK limit=VDD_LEAK PASS")) == :pass(0)
+  expect classify("210 VDD_LEAK_HI 3.0 uA PASS") == :pass(1)
+  expect classify(each("NEW PASS", "VDD_LEAK_LO PASS", "VDD_LEAK VDD_LEAK_HI PASS")) == :other
 }
 
 test "a keyword or a result inside a test's name is part of the name" {
   expect classify("DIE X FAIL") == :failure(2)
-  expect classify("FAIL SAFE PASS") == :other
+  expect classify("FAIL SAFE PASS") == :pass(3)
   expect classify("FAIL SAFE FAIL") == :failure(3)
 }
 
@@ -69,7 +72,8 @@ test "PASS doesn't hide the word FAIL or FAILED" {
 }
 
 test "a passing line may have those letters in a longer word" {
-  expect classify(each("FAILSAFE PASS", "VDD_LEAK fail_count=0 PASS", "NO_FAIL PASS")) == :other
+  expect classify(each("FAILSAFE PASS", "NO_FAIL PASS")) == :other
+  expect classify("VDD_LEAK fail_count=0 PASS") == :pass(0)
 }
 
 table Word    | text: Str {

@@ -42,7 +42,7 @@ spec fn keyword_of(line: Line) -> Keyword? {
     :wafer(_) => :wafer
     :die(_, _) => :die
     :bin(_) => :bin
-    :failure(_) | :unclear(_, _) | :other => none
+    :pass(_) | :failure(_) | :unclear(_, _) | :other => none
   }
 }
 
@@ -65,6 +65,7 @@ spec fn Vocabulary.is_reading_of(self, reading: Line, line: [u8], found: [Match]
   names_many = @names_many(found)
 
   match reading {
+    :pass(test) => says_pass and not says_fail and @has_term(found, :test(test)) and not names_many
     :failure(test) =>
       says_fail and not says_pass and @has_term(found, :test(test)) and not names_many
     :unclear(flaw, is_failing) => is_failing == says_fail and match flaw {
@@ -75,7 +76,12 @@ spec fn Vocabulary.is_reading_of(self, reading: Line, line: [u8], found: [Match]
       :unread_fail => not says_fail and has_letters_fail(line)
       :no_bin => false
     }
-    :other => not says_fail and (says_pass or not (names_a_test or has_letters_fail(line)))
+    :other => not says_fail
+      and if says_pass {
+        names_many or not names_a_test
+      } else {
+        not (names_a_test or has_letters_fail(line))
+      }
     :lot(_) | :wafer(_) | :die(_, _) | :bin(_) => false
   }
 }
