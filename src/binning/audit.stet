@@ -16,7 +16,7 @@ fn judge(program: Program, record: Record) -> Verdict {
 
   match record.outcome {
     :flawed(flaw, location, _) => :unchecked(flaw, location)
-    :complete(failures, logged_bin) => {
+    :complete(failures, logged_bin, _) => {
       derived = derive(program, failures)
       if derived.bin == logged_bin { return :correct }
       :misbinned(logged_bin, derived, record.location)
@@ -27,7 +27,7 @@ fn judge(program: Program, record: Record) -> Verdict {
 spec fn is_verdict_on(verdict: Verdict, program: Program, record: Record) -> Bool {
   match record.outcome {
     :flawed(flaw, location, _) => verdict == :unchecked(flaw, location)
-    :complete(failures, logged_bin) => match verdict {
+    :complete(failures, logged_bin, _) => match verdict {
       :correct =>
         is_first_fail(Derived { bin: logged_bin, deciding_test: failures.min() }, program, failures)
       :misbinned(shown_bin, derived, location) => is_first_fail(derived, program, failures)
@@ -46,7 +46,7 @@ spec fn is_verdict_on_all(verdict: Verdict, program: Program, records: [Record])
 }
 
 spec fn is_escape(program: Program, record: Record) -> Bool {
-  record.outcome is :complete(failures, bin) and failures.size > 0 and bin == program.pass_bin
+  record.outcome is :complete(failures, bin, _) and failures.size > 0 and bin == program.pass_bin
 }
 
 // Whether the record is its die's only one, is complete, and has the right bin for its failures.

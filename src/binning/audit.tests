@@ -17,11 +17,11 @@ fn verdicts_on(logged: [(Die, Outcome)]) -> List<Verdict> {
 }
 
 test "a die is misbinned only if its bin disagrees" {
-  expect verdicts_on([(origin, :complete([], 1))]) == [:correct]
-  expect verdicts_on([(origin, :complete([1, 0], 9))]) == [:correct]
-  expect verdicts_on([(origin, :complete([1, 0], 6))])
+  expect verdicts_on([(origin, :complete([], 1, 2))]) == [:correct]
+  expect verdicts_on([(origin, :complete([1, 0], 9, 2))]) == [:correct]
+  expect verdicts_on([(origin, :complete([1, 0], 6, 2))])
     == [:misbinned(6, Derived { bin: 9, deciding_test: 0 }, at(0))]
-  expect verdicts_on([(origin, :complete([], 6))])
+  expect verdicts_on([(origin, :complete([], 6, 2))])
     == [:misbinned(6, Derived { bin: 1, deciding_test: none }, at(0))]
 }
 
@@ -31,9 +31,9 @@ test "a die with a flawed record is unchecked" {
 
 test "a die that was logged again is only a duplicate, whatever its records say" {
   expect verdicts_on([
-    (origin, :complete([0], 1)),
-    (Die { ..origin, x: 1 }, :complete([], 1)),
-    (origin, :complete([], 1)),
+    (origin, :complete([0], 1, 2)),
+    (Die { ..origin, x: 1 }, :complete([], 1, 2)),
+    (origin, :complete([], 1, 2)),
     (origin, :flawed(:no_bin, at(3), none)),
   ]) == [:duplicate([at(0), at(2), at(3)]), :correct]
 }
@@ -45,6 +45,6 @@ test "dies that differ in lot, wafer or either coordinate aren't duplicates" {
     Die { ..origin, x: 1 },
     Die { ..origin, y: 1 },
   )
-  expect verdicts_on([(origin, :complete([], 1)), (other, :complete([], 1))])
+  expect verdicts_on([(origin, :complete([], 1, 2)), (other, :complete([], 1, 2))])
     == [:correct, :correct]
 }

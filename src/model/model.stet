@@ -27,8 +27,10 @@ pub table Flaw | message: Str {
   both_results | "the line has both PASS and FAIL"
 }
 
+// `covered` is how many tests have a result before the first that has none, in program order. So
+// it's that test's index, or the number of tests if they all have one.
 pub type Outcome =
-  | complete(failures: List<TestIndex>, logged_bin: Bin)
+  | complete(failures: List<TestIndex>, logged_bin: Bin, covered: Size)
   | flawed(flaw: Flaw, location: Location, logged_bin: Bin?)
 
 // What a log says of one die. A die that was logged twice has two records.

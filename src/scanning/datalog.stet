@@ -4,6 +4,7 @@ pub module
 part datalog_spec, proofs/datalog
 
 import model { Bin, Die, Flaw, Location, Outcome, Program, Record, TestIndex }
+import ./checklist { Checklist }
 import ./ignore { Prefix }
 import ./lines { Vocabulary, without_mark }
 
@@ -16,6 +17,7 @@ type OpenDie {
   location: Location,
   failures: List<TestIndex> = [],
   first_flaw: (Flaw, Location)? = none,
+  results: ProofOnly<List<TestIndex>> = proof_only([]),  // the tests that passed or failed
 }
 
 // What's known of the log that's being read. None of it carries over to the next.
@@ -31,6 +33,7 @@ pub type Scanner {
   vocabulary: Vocabulary,
   ignored: List<Prefix>,
   log: Log,
+  checklist: Checklist,
   pub readonly records: List<Record> = [],
   pub readonly entries: ProofOnly<List<Entry>> = proof_only([]),  // all that has been read
 }
@@ -40,6 +43,10 @@ pub type Scanner {
   // No failing line or BIN line is outside a record.
   claim has_no_strays(@entries)
   claim (@log.open is not none) == is_in_record(@entries)
+  claim if @log.open is some(open) {
+    every test: TestIndex { @checklist.has(test) == open.results.has(test) }
+  }
+
   claim @log.lot == current_lot(@entries) and @log.wafer == current_wafer(@entries)
 
 // Returns none if a test's name is empty, or if the names are too large to search for.
@@ -55,6 +62,7 @@ pub fn Scanner.new(program: Program, ignored: [Prefix] = []) -> Scanner? {
     vocabulary: try Vocabulary.new(program),
     ignored,
     log: Log { location: Location { log: 0, line: 0 } },
+    checklist: Checklist.new(program.tests.size),
   }
 }
 
@@ -113,32 +121,39 @@ pub fn Scanner.add_line(edit self, bytes: [u8]) fails BadLog {
 
   match line {
     :lot(id) => {
-      close_die(edit @log.open, edit @records, none)
+      close_die(edit @log.open, edit @records, @checklist, none)
       @log.lot = id
     }
     :wafer(id) => {
-      close_die(edit @log.open, edit @records, none)
+      close_die(edit @log.open, edit @records, @checklist, none)
       @log.wafer = id
     }
     :die(x, y) => {
-      close_die(edit @log.open, edit @records, none)
+      close_die(edit @log.open, edit @records, @checklist, none)
       @log.open = OpenDie { die: Die { lot: @log.lot, wafer: @log.wafer, x, y }, location: here }
       @log.has_dies = true
+      @checklist.clear()
     }
     :bin(bin) => {
       if @log.open is none { fail stray_bin(here) }
-      close_die(edit @log.open, edit @records, bin)
+      close_die(edit @log.open, edit @records, @checklist, bin)
+    }
+    :pass(test) => if edit @log.open is some(open) {
+      open.results = proof_only(open.results + [test])
+      @checklist.tick(test)
     }
     :failure(test) => {
       edit open = @log.open else fail stray_failure(here)
       open.failures.push(test)
+      open.results = proof_only(open.results + [test])
+      @checklist.tick(test)
     }
     :unclear(flaw, says_fail) => if edit @log.open is some(open) {
       if open.first_flaw is none { open.first_flaw = (flaw, here) }
     } else if says_fail {
       fail stray_failure(here)
     }
-    :pass(_) | :other => {}
+    :other => {}
   }
 
   spec next = Entry { line, location: here }
@@ -173,7 +188,7 @@ pub fn Scanner.end_log(edit self) fails BadLog {
   // Otherwise a file in another format would pass as a clean audit.
   if not @log.has_dies { fail BadLog { line: none, message: "no DIE line was found" } }
 
-  close_die(edit @log.open, edit @records, none)
+  close_die(edit @log.open, edit @records, @checklist, none)
   spec last = Entry { line: none, location: @log.location }
   proof after_ending_entry(old @records, old @log.open, @entries, last, @records, none)
   @entries = proof_only(@entries + [last])
@@ -185,12 +200,17 @@ pub fn Scanner.end_log(edit self) fails BadLog {
   }
 }
 
-fn close_die(edit open: OpenDie?, edit records: List<Record>, logged_bin: Bin?) {
-  OpenDie { die, location, failures, first_flaw } = open.take() else return
+fn close_die(
+  edit open: OpenDie?,
+  edit records: List<Record>,
+  checklist: Checklist,
+  logged_bin: Bin?,
+) {
+  OpenDie { die, location, failures, first_flaw, .. } = open.take() else return
   outcome: Outcome = match (first_flaw, logged_bin) {
     (some((flaw, flawed_line)), _) => :flawed(flaw, flawed_line, logged_bin)
     (none, none) => :flawed(:no_bin, location, none)
-    (none, some(bin)) => :complete(failures, bin)
+    (none, some(bin)) => :complete(failures, bin, checklist.covered())
   }
 
   records.push(Record { die, location, outcome })

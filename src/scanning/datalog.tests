@@ -20,18 +20,31 @@ test "a record has the die, its failures in log order, and its bin" {
       Record {
         die: Die { lot: "A", wafer: "7", x: 3, y: -4 },
         location: at(4),
-        outcome: :complete([1, 0], 6),
+        outcome: :complete([1, 0], 6, 2),
       },
     ]
 }
 
 test "failures and flaws don't carry over to the next die" {
   expect outcomes("DIE 0 0\nCONT FAIL\nNEW FAIL\nBIN 9\nDIE 0 1\nCONT PASS\nBIN 1")
-    == [:flawed(:unknown_test, at(3), 9), :complete([], 1)]
+    == [:flawed(:unknown_test, at(3), 9), :complete([], 1, 1)]
 }
 
 test "a test that fails and then passes has still failed" {
-  expect outcomes("DIE 0 0\nCONT FAIL\nCONT PASS\nBIN 1") == [:complete([0], 1)]
+  expect outcomes("DIE 0 0\nCONT FAIL\nCONT PASS\nBIN 1") == [:complete([0], 1, 1)]
+}
+
+test "a record covers the tests before the earliest that has no result" {
+  expect outcomes("DIE 0 0\nSCAN PASS\nCONT PASS\nBIN 1") == [:complete([], 1, 2)]
+  expect outcomes("DIE 0 0\nCONT PASS\nCONT PASS\nBIN 1") == [:complete([], 1, 1)]
+  expect outcomes("DIE 0 0\nSCAN PASS\nCONT SCAN PASS\nBIN 1") == [:complete([], 1, 0)]
+}
+
+test "only a record's own results count" {
+  before = each("CONT PASS", "DIE 1 1\nCONT PASS", "DIE 1 1\nCONT FAIL\nBIN 9")
+  record = "DIE 0 0\nSCAN PASS\nBIN 1\nCONT PASS"
+  expect outcomes("{before}\n{record}").last() == :complete([], 1, 0)
+  expect scan(["DIE 2 2\n{before}", record]).last()?.outcome == :complete([], 1, 0)
 }
 
 test "a lot and a wafer last until they're replaced or the log ends" {
@@ -63,16 +76,16 @@ test "a failure or a bin that belongs to no die is refused" {
 }
 
 test "a header may name a test" {
-  expect outcomes("Limits for CONT\nDIE 0 0\nBIN 1") == [:complete([], 1)]
+  expect outcomes("Limits for CONT\nDIE 0 0\nBIN 1") == [:complete([], 1, 0)]
 }
 
 test "a header or a footer may mention failures" {
-  expect outcomes("Stop on failure\nDIE 0 0\nBIN 1\nFailed dies: 0") == [:complete([], 1)]
+  expect outcomes("Stop on failure\nDIE 0 0\nBIN 1\nFailed dies: 0") == [:complete([], 1, 0)]
 }
 
 test "a line may mention a die, unless it's inside a record and ends as a DIE line does" {
   mention = each("DIE", "next DIE 3", "next DIE 3 4 in 2 s", "PASS DIES 3 4", "PASS DIE3 4")
-  expect outcomes("Reference DIE 3 4\nDIE 0 0\n# {mention}\nBIN 1") == [:complete([], 1)]
+  expect outcomes("Reference DIE 3 4\nDIE 0 0\n# {mention}\nBIN 1") == [:complete([], 1, 0)]
   expect scan(["DIE 0 0\nnext DIE 3 4\nBIN 1"]) fails BadLog { line: some(2), .. }
 }
 
@@ -105,8 +118,8 @@ test "wherever a log breaks off and goes on with a die, neither die is mixed up 
   }
 
   expect records.last() is some(last)
-    and (last.die.x, last.die.y, last.outcome) == (1, -2, :complete([0], 9))
+    and (last.die.x, last.die.y, last.outcome) == (1, -2, :complete([0], 9, 1))
   for cut in records[..records.size - 1] {
-    expect (cut.outcome is :complete(_, _)) == (size == first.size)
+    expect (cut.outcome is :complete(_, _, _)) == (size == first.size)
   }
 }

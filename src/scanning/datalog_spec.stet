@@ -55,6 +55,19 @@ spec fn failures_in(body: [Entry]) -> [TestIndex] {
   body.filter_map(entry => if entry.line is some(:failure(test)) { test } else { none })
 }
 
+spec fn results_in(body: [Entry]) -> [TestIndex] {
+  body.filter_map(entry => if entry.line is some(:pass(test) | :failure(test)) {
+    test
+  } else {
+    none
+  })
+}
+
+// Whether `covered` is the earliest test that isn't among the results.
+spec fn is_first_gap(covered: Size, results: [TestIndex]) -> Bool {
+  not results.has(covered) and every test in 0..covered { results.has(test) }
+}
+
 spec fn first_flaw_in(body: [Entry]) -> (Flaw, Location)? {
   body
     .filter_map(entry => if entry.line is some(:unclear(flaw, _)) {
@@ -76,9 +89,10 @@ spec fn has_outcome_of(record: Record, body: [Entry], last: Entry) -> Bool {
   }
 
   bin = bin_on(last) else return record.outcome == :flawed(:no_bin, record.location, none)
-  record.outcome is :complete(failures, logged_bin)
+  record.outcome is :complete(failures, logged_bin, covered)
     and failures == failures_in(body)
     and logged_bin == bin
+    and is_first_gap(covered, results_in(body))
 }
 
 spec fn ends_at(record: Record, entries: [Entry], start: Int, end: Int) -> Bool {
@@ -97,6 +111,7 @@ spec fn is_open_at(open: OpenDie, entries: [Entry], start: Int) -> Bool {
   begins_at(open.die, open.location, entries, start)
     and runs_to(entries, start, entries.size)
     and open.failures == failures_in(entries[start + 1..])
+    and open.results == results_in(entries[start + 1..])
     and open.first_flaw == first_flaw_in(entries[start + 1..])
 }
 
@@ -131,7 +146,7 @@ spec fn is_trouble(entries: [Entry], at: Int) -> Bool {
 
 // Whether the record has the entry among its failures, or else is flawed.
 spec fn takes_note(record: Record, entry: Entry) -> Bool {
-  if record.outcome is :complete(failures, _) {
+  if record.outcome is :complete(failures, _, _) {
     entry.line is some(:failure(test)) and failures.has(test)
   }
 }

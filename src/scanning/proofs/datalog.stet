@@ -40,6 +40,7 @@ spec fn takes_in(before: OpenDie, next: Entry, after: OpenDie) -> Bool {
   after.die == before.die
     and after.location == before.location
     and after.failures == before.failures + failures_in([next])
+    and after.results == before.results + results_in([next])
     and after.first_flaw == (before.first_flaw else first_flaw_in([next]))
 }
 
@@ -63,7 +64,10 @@ spec fn closes(open: OpenDie, last: Entry, record: Record) -> Bool {
     and record.location == open.location
     and match (open.first_flaw, last.line) {
       (some((flaw, location)), _) => record.outcome == :flawed(flaw, location, bin_on(last))
-      (none, some(:bin(bin))) => record.outcome == :complete(open.failures, bin)
+      (none, some(:bin(bin))) => record.outcome is :complete(failures, logged_bin, covered)
+        and failures == open.failures
+        and logged_bin == bin
+        and is_first_gap(covered, open.results)
       else => record.outcome == :flawed(:no_bin, open.location, none)
     }
 }
@@ -83,6 +87,7 @@ spec fn opens(entries: [Entry], next: Entry, open: OpenDie) -> Bool {
     and open.die.lot == current_lot(entries)
     and open.die.wafer == current_wafer(entries)
     and open.failures.is_empty()
+    and open.results.is_empty()
     and open.first_flaw is none
 }
 
