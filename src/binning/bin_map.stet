@@ -1,0 +1,76 @@
+// Gives each die in the logs its final bin, or a reason to hold it.
+pub module
+
+part bin_map_spec
+
+import model { Bin, Die, Flaw, Location, Program, Record, TestIndex }
+import ./first_fail { Derived, derive, is_first_fail }
+
+// The last three hold the die.
+pub type Ruling =
+  | keep(derived: Derived, location: Location)
+  | rebin(derived: Derived, location: Location)
+  | duplicate(locations: List<Location>)
+  | unchecked(flaw: Flaw, location: Location)
+  | no_result(test: TestIndex, location: Location)
+
+// `logged_bin` is that of the die's standing record.
+pub data Row { records: Size, logged_bin: Bin?, ruling: Ruling }
+
+// The dies are in the order in which they were first logged.
+pub fn rows(program: Program, records: [Record]) -> Map<Die, Row> {
+  // No die is dropped, and none is made up.
+  claim every record in records { result.has(record.die) }
+  claim every die, _ in result { records.any(record => record.die == die) }
+  claim every die, row in result {
+    is_row_for(row, program, records.filter(record => record.die == die))
+  }
+
+  // The harm to rule out: a die is shipped as good, though its last record doesn't show that it is.
+  claim every die, row in result {
+    if gives_pass_bin(row, program) {
+      records.filter(record => record.die == die).last() is some(last) and is_good(last, program)
+    }
+  }
+
+  var by_die = Map<Die, Row>()
+  for die, group in records.group_by(record => record.die) { by_die[die] = row_for(program, group) }
+  by_die
+}
+
+// `group` has all of one die's records, in the order in which they were logged.
+fn row_for(program: Program, group: [Record]) -> Row {
+  claim is_row_for(result, program, group)
+
+  [record] = group else {
+    locations = group.map(each => each.location)
+    return Row { records: group.size, logged_bin: none, ruling: :duplicate(locations) }
+  }
+
+  logged_bin: Bin? = match record.outcome {
+    :complete(_, bin, _) => bin
+    :flawed(_, _, bin) => bin
+  }
+
+  Row { records: group.size, logged_bin, ruling: rule_on(program, record) }
+}
+
+fn rule_on(program: Program, record: Record) -> Ruling {
+  claim is_ruling_on(result, program, record)
+
+  match record.outcome {
+    :flawed(flaw, location, _) => :unchecked(flaw, location)
+    :complete(failures, logged_bin, covered) => {
+      derived = derive(program, failures)
+
+      // This goes by the bin and not by the failures, since a test's fail bin may be the pass bin.
+      if derived.bin == program.pass_bin and covered < program.tests.size {
+        :no_result(covered, record.location)
+      } else if derived.bin == logged_bin {
+        :keep(derived, record.location)
+      } else {
+        :rebin(derived, record.location)
+      }
+    }
+  }
+}

@@ -1,0 +1,62 @@
+import model { Outcome, Test }
+
+// MONITOR's fail bin is the pass bin.
+const sample = Program {
+  tests: [
+    Test { name: "CONT", fail_bin: 9 },
+    Test { name: "MONITOR", fail_bin: 1 },
+    Test { name: "SCAN", fail_bin: 6 },
+  ],
+  pass_bin: 1,
+}
+
+const origin = Die { lot: "A", wafer: "1", x: 0, y: 0 }
+const passed = Derived { bin: 1, deciding_test: none }
+
+fn at(line: Size) -> Location { Location { log: 0, line } }
+
+// The rows for records that are logged one to a line, from line 0.
+fn rows_for(logged: [(Die, Outcome)]) -> List<Row> {
+  var records = List<Record>()
+  for line, (die, outcome) in logged { records.push(Record { die, location: at(line), outcome }) }
+  rows(sample, records).values()
+}
+
+fn ruling_on(outcome: Outcome) -> Ruling { rows_for([(origin, outcome)])[0].ruling }
+
+test "a die keeps its bin only if that's the correct one" {
+  expect ruling_on(:complete([], 1, 3)) == :keep(passed, at(0))
+  expect ruling_on(:complete([], 6, 3)) == :rebin(passed, at(0))
+  expect ruling_on(:complete([2, 0], 6, 3)) == :rebin(Derived { bin: 9, deciding_test: 0 }, at(0))
+}
+
+test "the pass bin needs a result for every test, whatever bin was logged" {
+  covered = each(0..3)
+  expect ruling_on(:complete([], each(1, 6), covered)) == :no_result(covered, at(0))
+}
+
+test "a failure into the pass bin needs every result too" {
+  expect ruling_on(:complete([1], 1, 2)) == :no_result(2, at(0))
+  expect ruling_on(:complete([1], 1, 3)) == :keep(Derived { bin: 1, deciding_test: 1 }, at(0))
+}
+
+test "any other bin needs no other results" {
+  expect ruling_on(:complete([2], 6, 0)) == :keep(Derived { bin: 6, deciding_test: 2 }, at(0))
+}
+
+test "a die with a flawed record is held, and its logged bin is shown" {
+  expect rows_for([(origin, :flawed(:unknown_test, at(7), 4))])
+    == [Row { records: 1, logged_bin: 4, ruling: :unchecked(:unknown_test, at(7)) }]
+}
+
+test "a die with several records is held, in the place where it was first logged" {
+  expect rows_for([
+    (origin, :complete([], 1, 3)),
+    (Die { ..origin, x: -1 }, :complete([], 1, 3)),
+    (origin, :complete([], 1, 3)),
+  ])
+    == [
+      Row { records: 2, logged_bin: none, ruling: :duplicate([at(0), at(2)]) },
+      Row { records: 1, logged_bin: 1, ruling: :keep(passed, at(1)) },
+    ]
+}

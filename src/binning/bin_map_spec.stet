@@ -1,0 +1,55 @@
+// What a die's row has to be, given its records. The claims in bin_map.stet use these.
+part of bin_map
+
+// Whether `row` is right for a die with these records.
+spec fn is_row_for(row: Row, program: Program, group: [Record]) -> Bool {
+  row.records == group.size
+    and if group.size == 1 {
+      shows_logged_bin(row, group[0]) and is_ruling_on(row.ruling, program, group[0])
+    } else {
+      row.logged_bin is none
+        and row.ruling is :duplicate(locations)
+        and locations == group.map(record => record.location)
+    }
+}
+
+spec fn shows_logged_bin(row: Row, record: Record) -> Bool {
+  match record.outcome {
+    :complete(_, bin, _) => row.logged_bin == bin
+    :flawed(_, _, bin) => row.logged_bin == bin
+  }
+}
+
+// Whether `ruling` is right for a die whose standing record is this one.
+spec fn is_ruling_on(ruling: Ruling, program: Program, record: Record) -> Bool {
+  match record.outcome {
+    :flawed(flaw, location, _) => ruling == :unchecked(flaw, location)
+    :complete(failures, logged_bin, covered) => {
+      earns_pass_bin = is_first_fail(
+        Derived { bin: program.pass_bin, deciding_test: failures.min() },
+        program,
+        failures,
+      )
+      if earns_pass_bin and covered < program.tests.size {
+        return ruling == :no_result(covered, record.location)
+      }
+
+      (:keep(derived, location) | :rebin(derived, location)) = ruling else return false
+      is_first_fail(derived, program, failures)
+        and (ruling is :keep(_, _)) == (derived.bin == logged_bin)
+        and location == record.location
+    }
+  }
+}
+
+spec fn gives_pass_bin(row: Row, program: Program) -> Bool {
+  row.ruling is :keep(derived, _) | :rebin(derived, _) and derived.bin == program.pass_bin
+}
+
+// Whether the record is whole, has no flaw and has a result for every test. It mustn't have failed
+// any either, unless the program has a test that can fail into the pass bin.
+spec fn is_good(record: Record, program: Program) -> Bool {
+  record.outcome is :complete(failures, _, covered)
+    and covered >= program.tests.size
+    and (failures.is_empty() or program.tests.any(test => test.fail_bin == program.pass_bin))
+}
