@@ -73,8 +73,12 @@ fn Report.summary(self) -> Text {
     + "{@unchecked.size.with_commas()} unchecked\n"
 }
 
-fn describe(location: Location, log_names: [Text]) -> Text {
+internal fn describe(location: Location, log_names: [Text]) -> Text {
   "{log_names[location.log]}:{location.line}"
+}
+
+internal fn describe_all(locations: [Location], log_names: [Text]) -> Text {
+  locations.map(each => describe(each, log_names)).join(", ")
 }
 
 fn row(die: Die, verdict: Verdict, program: Program, log_names: [Text]) -> Row {
@@ -87,7 +91,7 @@ fn row(die: Die, verdict: Verdict, program: Program, log_names: [Text]) -> Row {
       decided_by = derived.deciding_test.map(index => program.tests[index].name) else "(no failure)"
       ["{logged_bin}", "{derived.bin}", decided_by, describe(location, log_names)]
     }
-    :duplicate(locations) => [locations.map(each => describe(each, log_names)).join(", ")]
+    :duplicate(locations) => [describe_all(locations, log_names)]
     :unchecked(flaw, location) => [flaw.message, describe(location, log_names)]
   }
 

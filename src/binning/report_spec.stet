@@ -74,7 +74,7 @@ spec fn shows_test(cell: Str, deciding_test: TestIndex?, program: Program) -> Bo
   program.tests.get(index) is some(test) and cell == test.name
 }
 
-spec fn place(location: Location, log_names: [Text]) -> [u8] {
+internal spec fn place(location: Location, log_names: [Text]) -> [u8] {
   name = log_names.get(location.log) else return []
   name.bytes + ":".bytes + signed_decimal(location.line)
 }

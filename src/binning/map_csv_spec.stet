@@ -1,0 +1,49 @@
+// What the map's cells have to say, given a die's row. The claims in map_csv.stet use these.
+part of map_csv
+
+spec fn are_cells_for(
+  cells: Cells,
+  die: Die,
+  row: Row,
+  program: Program,
+  log_names: [Text],
+) -> Bool {
+  [lot, wafer, x, y, records, logged_bin, bin, action, reason, places] = cells else return false
+  lot == die.lot
+    and wafer == die.wafer
+    and x.bytes == signed_decimal(die.x)
+    and y.bytes == signed_decimal(die.y)
+    and records.bytes == signed_decimal(row.records)
+    and (if row.logged_bin is some(n) {
+      logged_bin.bytes == signed_decimal(n)
+    } else {
+      logged_bin == ""
+    })
+    and match row.ruling {
+      :keep(derived, _) => action == "keep" and bin.bytes == signed_decimal(derived.bin)
+      :rebin(derived, _) => action == "rebin" and bin.bytes == signed_decimal(derived.bin)
+      :duplicate(_) | :unchecked(_, _) | :no_result(_, _) => action == "hold" and bin == ""
+    }
+    and shows_reason(reason, row, program)
+    and match row.ruling {
+      :duplicate(locations) =>
+        places.bytes == locations.map(each => place(each, log_names)).join(", ")
+      :keep(_, location)
+        | :rebin(_, location)
+        | :unchecked(_, location)
+        | :no_result(_, location) => places.bytes == place(location, log_names)
+    }
+}
+
+spec fn shows_reason(cell: Str, row: Row, program: Program) -> Bool {
+  match row.ruling {
+    :keep(derived, _) | :rebin(derived, _) => {
+      index = derived.deciding_test else return cell == ""
+      program.tests.get(index) is some(test) and cell == test.name
+    }
+    :duplicate(_) => cell == "duplicate"
+    :unchecked(flaw, _) => cell == flaw.message
+    :no_result(index, _) => program.tests.get(index) is some(test)
+      and cell.bytes == "no result for ".bytes + test.name.bytes
+  }
+}
