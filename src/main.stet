@@ -1,9 +1,11 @@
-// binaudit --tests FILE [--pass-bin N] [--ignore TEXT]... LOG...
+// binaudit --tests FILE [--pass-bin N] [--ignore TEXT]... [--map] LOG...
 import cli
 import io
 import model { Bin, Program, Record }
 import system
 import binning/audit
+import binning/bin_map
+import binning/map_csv
 import binning/report
 import scanning/datalog
 import scanning/ignore { Prefix }
@@ -14,6 +16,7 @@ data Options {
   tests: cli.File,       // a CSV file with the columns test and bin, in execution order
   pass_bin: Bin = 1,     // the bin of a die that fails no test
   ignore: IgnoredTexts,  // skip lines that begin with TEXT, even an unlisted test's failure
+  map: Bool,             // print a CSV map of every die's final bin in place of the report
   logs: Logs,            // the datalogs, or - for standard input
 }
 
@@ -75,7 +78,7 @@ fn read_records(options: Options, program: Program) -> List<Record> {
 
 fn log_names(options: Options) -> List<Text> { options.logs.map(log => "{log.text()}") }
 
-fn run(options: Options) -> u8 {
+fn print_report(options: Options) -> u8 {
   // What's written is the report on the records that were read.
   claim before io.write_stdout(text) {
     last read_program returned program
@@ -104,6 +107,44 @@ fn run(options: Options) -> u8 {
   }
 
   exit_code
+}
+
+fn print_map(options: Options) -> u8 {
+  // What's written is the map of the records that were read.
+  claim before io.write_stdout(text) {
+    last read_program returned program
+      and last read_records returned records
+      and text
+        == map_csv.render(
+          map_csv.tabulate(program, bin_map.rows(program, records), log_names(options))
+        ).bytes
+  }
+
+  // Once it's written, the exit code is 0 if every die keeps its bin, and 1 if any doesn't.
+  claim if succeeds { (result == 3) == io.write_stdout failed _ }
+  claim if succeeds and result != 3 {
+    io.write_stdout.calls.size == 1
+      and last bin_map.rows returned written
+      and result == if every _, row in written { row.ruling is :keep(_, _) } { 0 } else { 1 }
+  }
+
+  program = read_program(options)
+  rows = bin_map.rows(program, read_records(options, program))
+  exit_code = if rows.all((_, row) => row.ruling is :keep(_, _)) {
+    exit_clean
+  } else {
+    exit_findings
+  }
+
+  io.write_stdout(map_csv.render(map_csv.tabulate(program, rows, log_names(options)))) catch e {
+    return report_error(exit_output_lost, "the map is incomplete: {e.unquoted()}")
+  }
+
+  exit_code
+}
+
+fn run(options: Options) -> u8 {
+  if options.map { print_map(options) } else { print_report(options) }
 }
 
 fn report_error(exit_code: u8, message: Str) -> u8 {
