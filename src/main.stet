@@ -1,4 +1,4 @@
-// binaudit --tests FILE [--pass-bin N] [--ignore TEXT]... [--map] LOG...
+// binaudit --tests FILE [--pass-bin N] [--ignore TEXT]... [--map [--retests]] LOG...
 import cli
 import io
 import model { Bin, Program, Record }
@@ -17,8 +17,9 @@ data Options {
   pass_bin: Bin = 1,     // the bin of a die that fails no test
   ignore: IgnoredTexts,  // skip lines that begin with TEXT, even an unlisted test's failure
   map: Bool,             // print a CSV map of every die's final bin in place of the report
+  retests: Bool,         // with --map, go by the last record of a die that has a lot and a wafer
   logs: Logs,            // the datalogs, or - for standard input
-}
+} where map or not retests, "--retests only works with --map"
 
 type Logs = List<cli.FileOrDash> where it.size > 0
 
@@ -116,7 +117,11 @@ fn print_map(options: Options) -> u8 {
       and last read_records returned records
       and text
         == map_csv.render(
-          map_csv.tabulate(program, bin_map.rows(program, records), log_names(options))
+          map_csv.tabulate(
+            program,
+            bin_map.rows(program, records, options.retests),
+            log_names(options),
+          )
         ).bytes
   }
 
@@ -129,7 +134,7 @@ fn print_map(options: Options) -> u8 {
   }
 
   program = read_program(options)
-  rows = bin_map.rows(program, read_records(options, program))
+  rows = bin_map.rows(program, read_records(options, program), options.retests)
   exit_code = if rows.all((_, row) => row.ruling is :keep(_, _)) {
     exit_clean
   } else {

@@ -18,12 +18,12 @@ pub type Ruling =
 pub data Row { records: Size, logged_bin: Bin?, ruling: Ruling }
 
 // The dies are in the order in which they were first logged.
-pub fn rows(program: Program, records: [Record]) -> Map<Die, Row> {
+pub fn rows(program: Program, records: [Record], retests: Bool) -> Map<Die, Row> {
   // No die is dropped, and none is made up.
   claim every record in records { result.has(record.die) }
   claim every die, _ in result { records.any(record => record.die == die) }
   claim every die, row in result {
-    is_row_for(row, program, records.filter(record => record.die == die))
+    is_row_for(row, die, records.filter(record => record.die == die), program, retests)
   }
 
   // The harm to rule out: a die is shipped as good, though its last record doesn't show that it is.
@@ -34,15 +34,24 @@ pub fn rows(program: Program, records: [Record]) -> Map<Die, Row> {
   }
 
   var by_die = Map<Die, Row>()
-  for die, group in records.group_by(record => record.die) { by_die[die] = row_for(program, group) }
+  for die, group in records.group_by(record => record.die) {
+    by_die[die] = row_for(die, group, program, retests)
+  }
+
   by_die
 }
 
-// `group` has all of one die's records, in the order in which they were logged.
-fn row_for(program: Program, group: [Record]) -> Row {
-  claim is_row_for(result, program, group)
+// The record that the die is judged by. `group` has all of its records, in the order of the logs.
+fn standing_record(die: Die, group: [Record], retests: Bool) -> read Record? {
+  // Without both ids, the records may be of different wafers' dies.
+  may_be_retested = retests and not die.lot.is_empty() and not die.wafer.is_empty()
+  if group.size == 1 or may_be_retested { group.last() } else { none }
+}
 
-  [record] = group else {
+fn row_for(die: Die, group: [Record], program: Program, retests: Bool) -> Row {
+  claim is_row_for(result, die, group, program, retests)
+
+  record = standing_record(die, group, retests) else {
     locations = group.map(each => each.location)
     return Row { records: group.size, logged_bin: none, ruling: :duplicate(locations) }
   }

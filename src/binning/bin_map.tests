@@ -16,10 +16,10 @@ const passed = Derived { bin: 1, deciding_test: none }
 fn at(line: Size) -> Location { Location { log: 0, line } }
 
 // The rows for records that are logged one to a line, from line 0.
-fn rows_for(logged: [(Die, Outcome)]) -> List<Row> {
+fn rows_for(logged: [(Die, Outcome)], retests: Bool = false) -> List<Row> {
   var records = List<Record>()
   for line, (die, outcome) in logged { records.push(Record { die, location: at(line), outcome }) }
-  rows(sample, records).values()
+  rows(sample, records, retests).values()
 }
 
 fn ruling_on(outcome: Outcome) -> Ruling { rows_for([(origin, outcome)])[0].ruling }
@@ -59,4 +59,30 @@ test "a die with several records is held, in the place where it was first logged
       Row { records: 2, logged_bin: none, ruling: :duplicate([at(0), at(2)]) },
       Row { records: 1, logged_bin: 1, ruling: :keep(passed, at(1)) },
     ]
+}
+
+test "with retests, the last record stands alone, whatever came before" {
+  outcomes: List<Outcome> = [
+    :complete([], 1, 3),
+    :complete([], 1, 1),
+    :complete([0], 9, 1),
+    :complete([2], 1, 0),
+    :flawed(:unknown_test, at(7), 4),
+    :flawed(:no_bin, at(7), none),
+  ]
+  earlier = outcomes[each(0..6)]
+  last = outcomes[each(0..6)]
+  alone = rows_for([(Die { ..origin, x: 1 }, earlier), (origin, last)])[1]
+  expect rows_for([(origin, earlier), (origin, last)], retests: true)
+    == [Row { ..alone, records: 2 }]
+}
+
+test "a die without both ids is a duplicate, even with retests" {
+  die = each(
+    Die { ..origin, lot: "" },
+    Die { ..origin, wafer: "" },
+    Die { ..origin, lot: "", wafer: "" },
+  )
+  expect rows_for([(die, :complete([0], 9, 1)), (die, :complete([], 1, 3))], retests: true)
+    == [Row { records: 2, logged_bin: none, ruling: :duplicate([at(0), at(1)]) }]
 }

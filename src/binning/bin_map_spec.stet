@@ -2,15 +2,16 @@
 part of bin_map
 
 // Whether `row` is right for a die with these records.
-spec fn is_row_for(row: Row, program: Program, group: [Record]) -> Bool {
-  row.records == group.size
-    and if group.size == 1 {
-      shows_logged_bin(row, group[0]) and is_ruling_on(row.ruling, program, group[0])
-    } else {
-      row.logged_bin is none
-        and row.ruling is :duplicate(locations)
-        and locations == group.map(record => record.location)
-    }
+spec fn is_row_for(row: Row, die: Die, group: [Record], program: Program, retests: Bool) -> Bool {
+  if row.records != group.size { return false }
+  if group.size == 0 or (group.size > 1 and (not retests or die.lot == "" or die.wafer == "")) {
+    return row.logged_bin is none
+      and row.ruling is :duplicate(locations)
+      and locations == group.map(record => record.location)
+  }
+
+  standing = group[group.size - 1]
+  shows_logged_bin(row, standing) and is_ruling_on(row.ruling, program, standing)
 }
 
 spec fn shows_logged_bin(row: Row, record: Record) -> Bool {
