@@ -405,7 +405,8 @@ fn SampleLine.fields(self) -> List<Text> {
 }
 
 // `finding` is the section and the end of the row that the die gets if this is its only record.
-data ModelRecord { die: Text, place: Text, finding: (Text, Text)? }
+// `mapped` is the end of its row in the map if this record stands.
+data ModelRecord { die: Text, place: Text, finding: (Text, Text)?, mapped: Text }
 
 // The finding for the DIE line at `start`, which it works out by reading on from there.
 fn finding_at(log: [SampleLine], start: Size, name: Str, pass_bin: Int) -> (Text, Text)? {
@@ -453,7 +454,8 @@ fn model_records(log: [SampleLine], name: Str, pass_bin: Int) -> List<ModelRecor
     if line is :wafer(_) { wafer = line.fields()[1] }
     if line is :die(x, y) {
       finding = finding_at(log, at, name, pass_bin)
-      records.push(ModelRecord { die: "{lot} {wafer} {x} {y}", place, finding })
+      mapped = mapped_at(log, at, name, pass_bin)
+      records.push(ModelRecord { die: "{lot} {wafer} {x} {y}", place, finding, mapped })
     }
   }
 
@@ -805,5 +807,91 @@ test "--retests without --map is bad input, and the help has both" with scenario
       == refusal("--retests only works with --map (see --help)")
     help = run_command("--help").stdout
     expect help.contains("\n  --map ") and help.contains("\n  --retests ")
+  })
+}
+
+// The cells from logged_bin on, for the DIE line at `start`.
+fn mapped_at(log: [SampleLine], start: Size, name: Str, pass_bin: Int) -> Text {
+  rest = log[start + 1..]
+  size = rest.find_where(line => line is :lot(_) | :wafer(_) | :die(_, _) | :bin(_)) else rest.size
+  body = rest[..size]
+  logged = if rest.get(size) is some(:bin(bin)) { "{bin}" } else { "" }
+  if finding_at(log, start, name, pass_bin) is some(("Unchecked", details)) {
+    (reason, place) = details.cut_last(' ')
+    cell = if reason.has(',') { "\"{reason}\"" } else { "{reason}" }
+    return "{logged},,hold,{cell},{place else panic("a finding ends with its place")}"
+  }
+
+  listed = SampleTest.all.filter(test => test != :unlisted)
+  deciding = listed.first_where(test => body.has(:result(test, false)))
+  correct = deciding?.fail_bin else pass_bin
+  missing = listed.first_where(
+    test => not body.has(:result(test, true)) and not body.has(:result(test, false))
+  )
+  if correct == pass_bin and missing is some(test) {
+    return "{logged},,hold,no result for {test.text},{name}:{start + 1}"
+  }
+
+  action = if logged == "{correct}" { "keep" } else { "rebin" }
+  "{logged},{correct},{action},{deciding?.text else ""},{name}:{start + 1}"
+}
+
+fn model_map(
+  first: [SampleLine],
+  second: [SampleLine],
+  pass_bin: Int,
+  retests: Bool,
+) -> CommandResult {
+  records = (
+    model_records(first, "a.log", pass_bin) + model_records(second, "-", pass_bin)
+  ) catch Refused(e) {
+    return refusal(e.message)
+  }
+
+  var rows = List<Text>()
+  for at, record in records {
+    if records[..at].any(earlier => earlier.die == record.die) { continue }
+    own = records.filter(other => other.die == record.die)
+    ids = record.die.words().map(word => if word == "-" { "" } else { "{word}" })
+    ending = if own.size == 1 or (retests and not ids.has("")) {
+      own[own.size - 1].mapped
+    } else {
+      ",,hold,duplicate,\"{own.map(other => other.place).join(", ")}\""
+    }
+
+    rows.push("{ids.join(",")},{own.size},{ending}")
+  }
+
+  printed_map(if rows.all(row => row.contains(",keep,")) { 0 } else { 1 }, rows.join("\n"))
+}
+
+// Random logs seldom have both ids, or a die with every result, so this can add them.
+data MapLog { log: SampleLog, has_ids: Bool, passes_on_each_die: List<SampleTest> }
+
+fn MapLog.lines(self) -> List<SampleLine> {
+  var lines: List<SampleLine> = if @has_ids { [:lot(false), :wafer(false)] } else { [] }
+  for line in lines_of(@log) {
+    lines.push(line)
+    if line is :die(_, _) {
+      for test in @passes_on_each_die { lines.push(:result(test, true)) }
+    }
+  }
+
+  lines
+}
+
+test "the map of two logs agrees with a plain model" (
+  first: MapLog,
+  second: MapLog,
+  pass_bin: SampleBin,
+) with scenarios {
+  texts = [first, second].map(log => log.lines().map(line => line.fields().join(" ")).join("\n"))
+  with_tool(() => {
+    write_file("a.log", texts[0])
+    for retests in [false, true] {
+      options = "--pass-bin {pass_bin} --map {if retests { "--retests" } else { "" }}"
+      expect run_command("--tests tests.csv {options} a.log -", input: texts[1])
+        == model_map(first.lines(), second.lines(), pass_bin, retests)
+    }
   })
 }
