@@ -73,8 +73,10 @@ pub fn verdicts(program: Program, records: [Record]) -> Map<Die, Verdict> {
     }
   }
 
+  groups = records.group_by(record => record.die)
   var by_die = Map<Die, Verdict>()
-  for die, group in records.group_by(record => record.die) {
+  by_die.reserve(groups.size)
+  for die, group in groups {
     by_die[die] = match group {
       [only] => judge(program, only)
       else => :duplicate(group.map(record => record.location))

@@ -109,9 +109,8 @@ pub fn Vocabulary.classify(self, line: [u8]) -> Line {
 
   found = @finder.find_all(line)
   start = line.skip(0, separators)
-  end = start + line[start..].find_in_or_end(separators)
-  if Keyword.all.first_where(each => each.spelling.bytes == line[start..end]) is some(keyword) {
-    parsed = parse_after(keyword, line[end..])
+  if leading_keyword(line[start..]) is some(keyword) {
+    parsed = parse_after(keyword, line[start + keyword.spelling.size..])
     if not is_in_name(start, found) { return parsed else fail keyword }
 
     // The keyword is part of a test's name. Any word can be an id, so a name such as "WAFER ID"
@@ -124,7 +123,7 @@ pub fn Vocabulary.classify(self, line: [u8]) -> Line {
 
 // Whether the line ends with a DIE line that doesn't begin it. That's what is left when a log
 // breaks off in the middle of a line, and then goes on with the next die.
-pub fn Vocabulary.hides_die_line(self, line: [u8]) -> Bool {
+pub inline fn Vocabulary.hides_die_line(self, line: [u8]) -> Bool {
   start = line.find_last('D') else return false  // Coordinates have no D in them.
   rest = line[start..].strip_prefix(Keyword.die.spelling) else return false
   start > line.skip(0, separators)
@@ -158,10 +157,22 @@ pub fn Vocabulary.may_skip(self, line: [u8], is_in_record: Bool) -> Bool {
     and not @hides_die_line(line)
 }
 
+const keyword_initials = ascii_set("LWDB")
+
+// The keyword that `rest` begins with, as a whole field.
+inline fn leading_keyword(rest: [u8]) -> Keyword? {
+  // This rules out most lines, and is quicker than finding where the field ends.
+  if not keyword_initials.has(try rest.first()) { return none }
+
+  field = rest[..rest.find_in_or_end(separators)]
+  Keyword.all.first_where(each => each.spelling.bytes == field)
+}
+
 fn is_in_name(at: Int, found: [Match]) -> Bool { found.any(name => name.start <= at < name.end) }
 
 fn parse_after(keyword: Keyword, rest: [u8]) -> Line? {
-  fields = (try rest.utf8()).split_in(separators).filter(field => not field.is_empty())
+  var fields = (try rest.utf8()).split_in(separators)
+  fields.retain(field => not field.is_empty())
   match (keyword, fields) {
     (:lot, [id]) => :lot(id)
     (:wafer, [id]) => :wafer(id)
