@@ -149,6 +149,11 @@ fn print_map(options: Options) -> u8 {
 }
 
 fn run(options: Options) -> u8 {
+  // Just one of the two is printed, and the exit code is its own.
+  claim never uses Stdout except [print_map, print_report]
+  claim if options.map { print_report never called } else { print_map never called }
+  claim if succeeds { print_map returned result or print_report returned result }
+
   if options.map { print_map(options) } else { print_report(options) }
 }
 
