@@ -54,4 +54,5 @@ None.
   map holds it.
 - In the map, a carriage return counts as a line break, so a cell that has one is quoted. Cells are
   otherwise exact: nothing is escaped for a terminal or a spreadsheet.
+- If a log's name isn't UTF-8, the map shows each stray byte as a private-use character.
 - With `--retests`, a log that's named twice counts as a retest of each of its dies.

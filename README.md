@@ -2,7 +2,7 @@
 
 Finds misbinned dies in raw tester datalogs. A die's correct soft bin is the bin of its earliest
 failing test in program order, or the pass bin if it failed none. `binaudit` lists each die whose
-logged bin disagrees.
+logged bin disagrees, or with `--map` gives every die's final bin.
 
 Build it with `stet build`, which writes tmp/main, and try it on the sample:
 
@@ -29,6 +29,63 @@ and 3 if the report couldn't be written.
 Two records are of the same die if they have the same lot, wafer and coordinates, whichever logs
 they're in. So a deliberate retest is listed as a **duplicate**, as is every die of a log that's
 named twice.
+
+## The bin map
+`--map` prints a CSV file in place of the report, with a row for every die, in the order in which
+they were first logged:
+
+    $ tmp/main --tests examples/tests.csv --map examples/wafer07.log
+    lot,wafer,x,y,records,logged_bin,bin,action,reason,where
+    A123,07,0,0,1,1,1,keep,,examples/wafer07.log:3
+    A123,07,1,0,1,4,5,rebin,VDD_LEAK_HI,examples/wafer07.log:9
+    A123,07,2,0,1,6,9,rebin,CONT_OPEN,examples/wafer07.log:14
+    A123,07,3,0,2,,,hold,duplicate,"examples/wafer07.log:18, examples/wafer07.log:21"
+    A123,07,4,0,1,4,,hold,the failing test isn't in the test list,examples/wafer07.log:26
+
+A die is judged by its **standing record**, which is its only one, or the one that `--retests`
+picks. `records` is how many it has, and `logged_bin` is the standing record's `BIN`, if there is
+one. The first of these that applies gives the rest:
+
+| If | `action` | `reason` | `where` |
+|-|-|-|-|
+| No record stands | `hold` | `duplicate` | Every record |
+| The report would call the record unchecked | `hold` | As in the report | As in the report |
+| The correct bin is the pass bin, but a listed test has no result | `hold` | `no result for NAME`, the earliest in program order | The `DIE` line |
+| The logged bin is correct | `keep` | The deciding test, if any | The `DIE` line |
+| Otherwise | `rebin` | The deciding test, if any | The `DIE` line |
+
+`bin` is the correct bin, and is empty for a held die, as is an unnamed lot or wafer. Lines end with
+a line feed, and a cell is quoted only if it has a comma, a double quote or a line break. The exit
+code is 0 if every action is `keep`, and 1 otherwise. Codes 2 and 3 are as for the report.
+
+A test has a result if a line in the record says PASS or FAIL, and names that test and no other
+listed one. A die whose correct bin isn't the pass bin needs no other results, since testers stop at
+a failure. The report doesn't look for missing results, so it can call a die correct that the map
+holds.
+
+**With a log of failures alone, the map holds every good die,** since nothing shows that its tests
+ran. And **what the audit can't see, the map can't either** (see the list below).
+
+### Retests
+With `--map --retests`, a die's last record stands. Order is by log, as you name them, and then by
+line, so name the retests last:
+
+    $ tmp/main --tests examples/tests.csv --map --retests examples/wafer07.log examples/retest07.log
+    lot,wafer,x,y,records,logged_bin,bin,action,reason,where
+    A123,07,0,0,1,1,1,keep,,examples/wafer07.log:3
+    A123,07,1,0,1,4,5,rebin,VDD_LEAK_HI,examples/wafer07.log:9
+    A123,07,2,0,2,1,1,keep,,examples/retest07.log:3
+    A123,07,3,0,2,1,,hold,no result for VDD_LEAK,examples/wafer07.log:21
+    A123,07,4,0,1,4,,hold,the failing test isn't in the test list,examples/wafer07.log:26
+
+Earlier records count only in `records`. Their failures, passes and problems are forgotten, so a
+retest has to run every test for its die to get the pass bin. A die that lacks a lot or a wafer id
+stays a duplicate, since its records may be from different wafers. Without `--map`, `--retests` is
+bad input.
+
+**Careful: `--retests` trusts the lot and wafer ids.** If a `WAFER` line is missed, or every wafer's
+is followed by a `WAFER START` that you don't `--ignore`, one wafer's dies are taken for retests of
+another's. So check that `records` is what you expect.
 
 ## The test list
 A CSV file in UTF-8, with a row for each test in execution order. It needs a header with the
@@ -93,21 +150,22 @@ or wafer, but it still counts in line numbers. These are read as usual, even if 
 Outside a record any other line can be skipped, even a tally such as `Total VDD_LEAK FAIL 3`.
 
 ### What the audit can't see
-It can call a die correct in spite of any of these:
+It can call a die correct, and the map can give it a wrong bin, in spite of any of these:
 - A failure on a line with no mention of one and no listed name as a field, such as `NEW_T NG`,
   `NEW_T Pass/Fail: F` or `[VDD_LEAK] [F]`, or on a line that says `PASS` and not the word `fail` or
   `failed`.
 - A failure on a line that `--ignore` skipped.
 - A failure after the die's `BIN` line that isn't written as `FAIL`, such as `VDD_LEAK FAILED`.
 - An unlisted test that fails on a line that names one listed test. With only `IDD` listed,
-  `IDD LOW FAIL` counts as a failure of `IDD`.
+  `IDD LOW FAIL` counts as a failure of `IDD`. In the same way, the map counts `IDD LOW PASS` as a
+  result for `IDD`.
 - A log that's cut off between two records, or inside its last bin number, so that `BIN 12` reads as
   `BIN 1`. A record only counts as cut short if it has no `BIN` line, and a log with no final line
   break is trusted.
 
 It also misses a `LOT` or `WAFER` line that's written another way, as `Wafer 2` is, or that's stuck
 to the end of a line that broke off. The dies after it stay in the lot and wafer before, where they
-may show as duplicates.
+may show as duplicates, or with `--retests` replace that wafer's dies.
 
 ## What's proved
 **Names.** A match always has a separator or an end of the line on each side. The rest holds if the
@@ -120,6 +178,9 @@ A *flaw* is what makes a die unchecked.
   read as anything else, unless the keyword is part of a test's name.
 - Any other line that says FAIL is a failure of the one listed test that it names. If it names none
   or several, or also says PASS, it's a flaw.
+- A line is only read as a test's pass if it says PASS and not FAIL, and names that test and no
+  other listed one. Any such line that doesn't begin with a keyword is that test's pass, or a flaw
+  if it also has the letters `fail`.
 - A listed name, such as `WAFER ID`, is never read as a `LOT` or `WAFER` line.
 - Inside a record, a line that names a listed test or has the letters `fail` is only passed over if
   it says PASS. The letters in a `Pass/Fail` field don't count, and a line with no others is never
@@ -135,8 +196,9 @@ lines and `BIN` lines that were recognized:
 **Records.** These hold for the lines that weren't skipped, as they were classified:
 - Each `DIE` line gives exactly one record, with that line's coordinates and place, and the lot and
   wafer that its own log last named.
-- The record has its first flaw, if it has any. Otherwise it's flawed if it has no `BIN` line, and
-  has exactly its own failures and bin if it does.
+- The record has its first flaw, if it has any, and the bin of any `BIN` line. Otherwise it's flawed
+  if it has no `BIN` line. If it does, it has exactly its own failures and bin, and the earliest
+  test that has neither a pass nor a failure among its own lines.
 - No line that says FAIL is lost. It's among its record's failures, or that record is flawed, or it
   stops the audit. A failure that's written another way is only noticed inside a record.
 
@@ -156,6 +218,15 @@ lines and `BIN` lines that were recognized:
 - That report is what's written. If it's written in full, the exit code is 0 when every die has one
   complete record with the right bin, and 1 otherwise. If it isn't, the code is 3.
 
+**The map.** These hold for the records, and the proof stops at the cells, before they're quoted and
+joined.
+- Every die has exactly one row, and there are no other rows. Its cells are as the table above says,
+  from the die's standing record alone, so any bin follows first-fail order on that record.
+- A die only gets the pass bin if its last record is whole, has no flaw and has a result for every
+  listed test. It has no failure either, provided that no test's fail bin is the pass bin.
+- That map is what's written. If it's written in full, the exit code is 0 when every action is
+  `keep`, and 1 otherwise. If it isn't, the code is 3.
+
 **The test list.** One that's accepted has no empty or repeated name.
 
 ## What's only tested
@@ -168,11 +239,14 @@ lines and `BIN` lines that were recognized:
 - Spotting the word `fail` or `failed` on a line that says PASS, and a `DIE` line at the end of
   another line.
 - That good input is accepted, that a log with no dies isn't, the error messages, and exit code 2.
+- The map's header, quoting and commas, the order of its rows, and that `--retests` needs `--map`.
 - The report's headings and padding, and that `main` exits with the code that was worked out.
 
-Whole audits are compared with plain models, and those with `--ignore` with an audit of the same log
-with the skipped lines left blank. A script checks every row for a lot of 100,000 dies. Measured
-by hand, a million dies in 600 MB of logs took 3 seconds and 630 MB of memory.
+Whole audits and maps are compared with plain models, and audits with `--ignore` with an audit of
+the same log with the skipped lines left blank. Scripts check every row of the report for a lot of
+100,000 dies, and of the map for a retested lot of 50,000 dies and 300 tests. Measured by hand, an
+audit of a million dies in 600 MB of logs took 3 seconds and 630 MB of memory, and a map of 50,000
+dies of 300 tests, in 360 MB, took 3 seconds and 40 MB.
 
 Indexes and sums that aren't proved safe are checked at run time, so a bug there would stop the
 audit with a panic. The proofs are about calls that don't panic.
