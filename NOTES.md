@@ -1,7 +1,13 @@
 # Notes
 
 ## Open questions about the spec
-None.
+1. **May `--hold-bin` park a held die in the pass bin?** Its ticket says that a held die repeats its
+   `logged_bin`, and that N is any bin. Either can be the pass bin, and a sorter that goes by `bin`
+   would then ship a die that may have failed. The ticket lets a held die off first-fail order, but
+   not off rule 8, so rule 8 is kept on just those inputs:
+   - A held die that was logged in the pass bin has no bin to stay in, and gets N.
+   - If N is the pass bin and a held die would get it, that's bad input, and no map is printed. If
+     no die would get it, the map is printed as usual.
 
 ## Rules that must always hold
 1. A die's correct bin is the bin of its earliest failing test in program order, whatever order the
@@ -18,11 +24,14 @@ None.
    failure of a listed test in it.
 7. A line that matches no TEXT of `--ignore` is classified just as it is without the option.
 8. The map gives the pass bin only to a die whose standing record is whole, has no problem, and has
-   a result for every listed test.
-9. Every die has exactly one row in the map, and any bin in it follows first-fail order on the
-   standing record alone.
+   a result for every listed test. So a held die never gets it, even with `--hold-bin`.
+9. Every die has exactly one row in the map. Unless the die is held, its bin follows first-fail
+   order on the standing record alone.
 10. A die's standing record is its only one. With `--retests`, it's the last one of a die that has
     both a lot and a wafer id. Any other die has none, and the map holds it as a duplicate.
+11. With `--hold-bin N`, every row of the map has a number in `bin`. A held die's is its standing
+    record's logged bin, or N if there's none or it's the pass bin.
+12. `--hold-bin` changes no cell of the map but the `bin` of a held die.
 
 ## Other rules
 - Lot and wafer ids are compared as text, so wafers `7` and `07` differ. Coordinates and bins are
