@@ -83,3 +83,20 @@ fn rule_on(program: Program, record: Record) -> Ruling {
     }
   }
 }
+
+// The bin that the map gives the row's die. A held die only gets one if there's a `hold_bin`.
+pub fn final_bin(row: Row, program: Program, hold_bin: Bin?) -> Bin? {
+  if row.ruling is :keep(derived, _) | :rebin(derived, _) { return derived.bin }
+  if hold_bin is none { return none }
+
+  // A held die can't stay in the pass bin, where it would be sorted as good.
+  if row.logged_bin is some(logged) and logged != program.pass_bin { logged } else { hold_bin }
+}
+
+// Whether a held die would get the pass bin, which can only happen if `hold_bin` is that bin.
+pub fn holds_in_pass_bin(by_die: Map<Die, Row>, program: Program, hold_bin: Bin?) -> Bool {
+  hold_bin == program.pass_bin and by_die.any((_, row) => {
+    row.ruling is not :keep(_, _) | :rebin(_, _)
+      and final_bin(row, program, hold_bin) == program.pass_bin
+  })
+}

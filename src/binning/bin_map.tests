@@ -86,3 +86,45 @@ test "a die without both ids is a duplicate, even with retests" {
   expect rows_for([(die, :complete([0], 9, 1)), (die, :complete([], 1, 3))], retests: true)
     == [Row { records: 2, logged_bin: none, ruling: :duplicate([at(0), at(1)]) }]
 }
+
+fn bin_for(outcome: Outcome, hold_bin: Bin?) -> Bin? {
+  final_bin(rows_for([(origin, outcome)])[0], sample, hold_bin)
+}
+
+test "a die that isn't held gets its correct bin, whatever the hold bin" {
+  hold_bin: Bin? = each(none, 1, 99)
+  expect bin_for(:complete([], 6, 3), hold_bin) == 1
+  expect bin_for(:complete([2], 6, 0), hold_bin) == 6
+}
+
+test "a held die stays in its logged bin, but only if there's a hold bin" {
+  logged = each(0, 4)
+  outcome: Outcome = each(:flawed(:unknown_test, at(7), logged), :complete([], logged, 2))
+  expect bin_for(outcome, 99) == logged
+  expect bin_for(outcome, none) is none
+}
+
+test "a held die with no logged bin gets the hold bin" {
+  expect bin_for(:flawed(:no_bin, at(0), none), 0) == 0
+  twice = rows_for([(origin, :complete([0], 9, 1)), (origin, :complete([0], 9, 1))])
+  expect final_bin(twice[0], sample, 99) == 99
+}
+
+test "a held die that was logged in the pass bin gets the hold bin" {
+  outcome: Outcome =
+    each(:flawed(:unknown_test, at(7), 1), :complete([], 1, 2), :complete([1], 1, 2))
+  expect bin_for(outcome, 99) == 99
+}
+
+fn is_held_in_pass_bin(outcome: Outcome, hold_bin: Bin?) -> Bool {
+  record = Record { die: origin, location: at(0), outcome }
+  holds_in_pass_bin(rows(sample, [record], false), sample, hold_bin)
+}
+
+test "a die is only held in the pass bin if that's the hold bin, and it has no other" {
+  binless: Outcome = each(:flawed(:no_bin, at(0), none), :complete([], 1, 2))
+  expect is_held_in_pass_bin(binless, 1)
+  expect not is_held_in_pass_bin(binless, 99) and not is_held_in_pass_bin(binless, none)
+  expect not is_held_in_pass_bin(:complete([], 6, 2), 1)
+  expect not is_held_in_pass_bin(:complete([], 1, 3), 1)
+}
