@@ -1,4 +1,4 @@
-// binaudit --tests FILE [--pass-bin N] [--ignore TEXT]... [--map [--retests]] LOG...
+// binaudit --tests FILE [--pass-bin N] [--ignore TEXT]... [--map [--retests] [--hold-bin N]] LOG...
 import cli
 import io
 import model { Bin, Program, Record }
@@ -18,8 +18,11 @@ data Options {
   ignore: IgnoredTexts,  // skip lines that begin with TEXT, even an unlisted test's failure
   map: Bool,             // print a CSV map of every die's final bin in place of the report
   retests: Bool,         // with --map, go by the last record of a die that has a lot and a wafer
+  hold_bin: Bin?,        // with --map, park held dies as logged, or in N if unbinned or passed
   logs: Logs,            // the datalogs, or - for standard input
-} where map or not retests, "--retests only works with --map"
+}
+  where map or not retests, "--retests only works with --map",
+    map or hold_bin is none, "--hold-bin only works with --map"
 
 type Logs = List<cli.FileOrDash> where it.size > 0
 
@@ -121,6 +124,7 @@ fn print_map(options: Options) -> u8 {
             program,
             bin_map.rows(program, records, options.retests),
             log_names(options),
+            options.hold_bin,
           )
         ).bytes
   }
@@ -135,13 +139,18 @@ fn print_map(options: Options) -> u8 {
 
   program = read_program(options)
   rows = bin_map.rows(program, read_records(options, program), options.retests)
+  if bin_map.holds_in_pass_bin(rows, program, options.hold_bin) {
+    fail BadInput { message: "--hold-bin is the pass bin, so a held die would be sorted as good" }
+  }
+
   exit_code = if rows.all((_, row) => row.ruling is :keep(_, _)) {
     exit_clean
   } else {
     exit_findings
   }
 
-  io.write_stdout(map_csv.render(map_csv.tabulate(program, rows, log_names(options)))) catch e {
+  cells = map_csv.tabulate(program, rows, log_names(options), options.hold_bin)
+  io.write_stdout(map_csv.render(cells)) catch e {
     return report_error(exit_output_lost, "the map is incomplete: {e.unquoted()}")
   }
 

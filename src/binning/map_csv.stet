@@ -3,33 +3,39 @@ pub module
 
 part map_csv_spec
 
-import model { Die, Program }
-import ./bin_map { Row }
+import model { Bin, Die, Program }
+import ./bin_map { Row, final_bin }
 import ./report { describe, describe_all, place }
 
 type Cells = List<Text>
 
 // `log_names` has a name for each log that a row's locations refer to.
-pub fn tabulate(program: Program, rows: Map<Die, Row>, log_names: [Text]) -> List<Cells> {
+pub fn tabulate(
+  program: Program,
+  rows: Map<Die, Row>,
+  log_names: [Text],
+  hold_bin: Bin?,
+) -> List<Cells> {
   // Each die has one row, and there are no others.
   claim result.size == rows.size
   claim every at, entry in rows.entry_list() {
-    are_cells_for(result[at], entry.key, entry.value, program, log_names)
+    are_cells_for(result[at], entry.key, entry.value, program, log_names, hold_bin)
   }
 
-  rows.map((die, row) => cells_for(die, row, program, log_names))
+  rows.map((die, row) => cells_for(die, row, program, log_names, hold_bin))
 }
 
-fn cells_for(die: Die, row: Row, program: Program, log_names: [Text]) -> Cells {
-  claim are_cells_for(result, die, row, program, log_names)
+fn cells_for(die: Die, row: Row, program: Program, log_names: [Text], hold_bin: Bin?) -> Cells {
+  claim are_cells_for(result, die, row, program, log_names, hold_bin)
 
-  logged_bin = row.logged_bin.map(bin => "{bin}") else ""
-  start: Cells = [die.lot, die.wafer, "{die.x}", "{die.y}", "{row.records}", logged_bin]
+  logged_bin = bin_cell(row.logged_bin)
+  bin = bin_cell(final_bin(row, program, hold_bin))
+  start: Cells = [die.lot, die.wafer, "{die.x}", "{die.y}", "{row.records}", logged_bin, bin]
   details: Cells = match row.ruling {
     :keep(derived, location) | :rebin(derived, location) => {
       action = if row.ruling is :keep(_, _) { "keep" } else { "rebin" }
       decided_by = derived.deciding_test.map(index => program.tests[index].name) else ""
-      ["{derived.bin}", action, decided_by, describe(location, log_names)]
+      [action, decided_by, describe(location, log_names)]
     }
     :duplicate(locations) => held("duplicate", describe_all(locations, log_names))
     :unchecked(flaw, location) => held(flaw.message, describe(location, log_names))
@@ -40,7 +46,9 @@ fn cells_for(die: Die, row: Row, program: Program, log_names: [Text]) -> Cells {
   start + details
 }
 
-fn held(reason: Str, places: Str) -> Cells { ["", "hold", reason, places] }
+fn bin_cell(bin: Bin?) -> Text { bin.map(number => "{number}") else "" }
+
+fn held(reason: Str, places: Str) -> Cells { ["hold", reason, places] }
 
 pub fn render(table: [Cells]) -> Text {
   var text = "lot,wafer,x,y,records,logged_bin,bin,action,reason,where\n"

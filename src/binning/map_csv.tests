@@ -17,7 +17,7 @@ test "each kind of ruling has its cells" {
     (die(3), Row { records: 1, logged_bin: 1, ruling: :no_result(0, at(0, 12)) }),
     (unnamed, Row { records: 1, logged_bin: none, ruling: :unchecked(:no_bin, at(1, 40)) }),
   ])
-  expect render(tabulate(Program { tests, pass_bin: 1 }, rows, ["a.log", "b.log"])) == """
+  expect render(tabulate(Program { tests, pass_bin: 1 }, rows, ["a.log", "b.log"], none)) == """
     lot,wafer,x,y,records,logged_bin,bin,action,reason,where
     A1,07,-10,2,1,1,1,keep,,a.log:3
     A1,07,1,2,1,9,6,rebin,SCAN,b.log:1200

@@ -7,6 +7,7 @@ spec fn are_cells_for(
   row: Row,
   program: Program,
   log_names: [Text],
+  hold_bin: Bin?,
 ) -> Bool {
   [lot, wafer, x, y, records, logged_bin, bin, action, reason, places] = cells else return false
   lot == die.lot
@@ -22,7 +23,8 @@ spec fn are_cells_for(
     and match row.ruling {
       :keep(derived, _) => action == "keep" and bin.bytes == signed_decimal(derived.bin)
       :rebin(derived, _) => action == "rebin" and bin.bytes == signed_decimal(derived.bin)
-      :duplicate(_) | :unchecked(_, _) | :no_result(_, _) => action == "hold" and bin == ""
+      :duplicate(_) | :unchecked(_, _) | :no_result(_, _) =>
+        action == "hold" and shows_held_bin(bin, row, program, hold_bin)
     }
     and shows_reason(reason, row, program)
     and match row.ruling {
@@ -33,6 +35,12 @@ spec fn are_cells_for(
         | :unchecked(_, location)
         | :no_result(_, location) => places.bytes == place(location, log_names)
     }
+}
+
+spec fn shows_held_bin(cell: Str, row: Row, program: Program, hold_bin: Bin?) -> Bool {
+  n = hold_bin else return cell == ""
+  logged = row.logged_bin else return cell.bytes == signed_decimal(n)
+  cell.bytes == signed_decimal(if logged == program.pass_bin { n } else { logged })
 }
 
 spec fn shows_reason(cell: Str, row: Row, program: Program) -> Bool {
