@@ -950,6 +950,7 @@ fn model_map(
   second: [SampleLine],
   pass_bin: Int,
   retests: Bool,
+  hold_bin: Int?,
 ) -> CommandResult {
   records = (
     model_records(first, "a.log", pass_bin) + model_records(second, "-", pass_bin)
@@ -962,10 +963,16 @@ fn model_map(
     if records[..at].any(earlier => earlier.die == record.die) { continue }
     own = records.filter(other => other.die == record.die)
     ids = record.die.words().map(word => if word == "-" { "" } else { "{word}" })
-    ending = if own.size == 1 or (retests and not ids.has("")) {
+    var ending = if own.size == 1 or (retests and not ids.has("")) {
       own[own.size - 1].mapped
     } else {
       ",,hold,duplicate,\"{own.map(other => other.place).join(", ")}\""
+    }
+
+    if hold_bin is some(n) and ending.cut_text(",,hold,") is (logged, some(rest)) {
+      bin = if logged == "" or logged == "{pass_bin}" { "{n}" } else { "{logged}" }
+      if bin == "{pass_bin}" { return refusal(held_in_pass_bin) }
+      ending = "{logged},{bin},hold,{rest}"
     }
 
     rows.push("{ids.join(",")},{own.size},{ending}")
@@ -993,6 +1000,7 @@ test "the map of two logs agrees with a plain model" (
   first: MapLog,
   second: MapLog,
   pass_bin: SampleBin,
+  hold_bin: SampleBin,
 ) with scenarios {
   texts = [first, second].map(log => log.lines().map(line => line.fields().join(" ")).join("\n"))
   with_tool(() => {
@@ -1000,7 +1008,11 @@ test "the map of two logs agrees with a plain model" (
     for retests in [false, true] {
       options = "--pass-bin {pass_bin} --map {if retests { "--retests" } else { "" }}"
       expect run_command("--tests tests.csv {options} a.log -", input: texts[1])
-        == model_map(first.lines(), second.lines(), pass_bin, retests)
+        == model_map(first.lines(), second.lines(), pass_bin, retests, none)
+      expect run_command(
+        "--tests tests.csv {options} --hold-bin {hold_bin} a.log -",
+        input: texts[1],
+      ) == model_map(first.lines(), second.lines(), pass_bin, retests, hold_bin)
     }
   })
 }

@@ -57,13 +57,21 @@ for path, tested in [("sort.log", dies), ("retest.log", rng.choices(dies, k=4000
             records[wafer, x, y].append((cells, f"{path}:{line_count + 2}"))
             line_count += 2 + len(lines)
 
-for options in (["--map"], ["--map", "--retests"]):
+for options in (
+    ["--map"],
+    ["--map", "--retests"],
+    ["--map", "--hold-bin", "100"],
+    ["--map", "--retests", "--hold-bin", "100"],
+):
     expected = ["lot,wafer,x,y,records,logged_bin,bin,action,reason,where"]
     for (wafer, x, y), own in records.items():
         if len(own) == 1 or "--retests" in options:
             ending = ",".join(own[-1])
         else:
             ending = f',,hold,duplicate,"{", ".join(place for _, place in own)}"'
+        logged, is_held, rest = ending.partition(",,hold,")
+        if is_held and "--hold-bin" in options:
+            ending = f"{logged},{100 if logged in ('', '1') else logged},hold,{rest}"
         expected.append(f"A1,{wafer},{x},{y},{len(own)},{ending}")
 
     command = [os.environ["PROGRAM"], "--tests", "map_tests.csv", *options, "sort.log", "retest.log"]
