@@ -129,6 +129,13 @@ fn print_map(options: Options) -> u8 {
         ).bytes
   }
 
+  // The harm to rule out: a held die is parked in the pass bin, and is shipped as good.
+  claim before io.write_stdout(_) {
+    last read_program returned program
+      and last map_csv.tabulate returned written
+      and every row in written { not map_csv.is_held_in(row, program.pass_bin) }
+  }
+
   // Once it's written, the exit code is 0 if every die keeps its bin, and 1 if any doesn't.
   claim if succeeds { (result == 3) == io.write_stdout failed _ }
   claim if succeeds and result != 3 {

@@ -25,6 +25,23 @@ pub fn tabulate(
   rows.map((die, row) => cells_for(die, row, program, log_names, hold_bin))
 }
 
+// With a hold bin, any row that `tabulate` gives has a number in `bin`, and only a held die's
+// `bin` changes.
+pub proof fn hold_bin_only_fills_in(
+  plain: Cells,
+  filled: Cells,
+  die: Die,
+  row: Row,
+  program: Program,
+  log_names: [Text],
+  hold_bin: Bin,
+) {
+  require are_cells_for(plain, die, row, program, log_names, none)
+  require are_cells_for(filled, die, row, program, log_names, hold_bin)
+  claim has_bin_number(filled)
+  claim differ_only_in_held_bin(plain, filled)
+}
+
 fn cells_for(die: Die, row: Row, program: Program, log_names: [Text], hold_bin: Bin?) -> Cells {
   claim are_cells_for(result, die, row, program, log_names, hold_bin)
 

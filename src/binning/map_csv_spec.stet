@@ -55,3 +55,19 @@ spec fn shows_reason(cell: Str, row: Row, program: Program) -> Bool {
       and cell.bytes == "no result for ".bytes + test.name.bytes
   }
 }
+
+spec fn has_bin_number(cells: Cells) -> Bool {
+  cells is [_, _, _, _, _, _, bin, _, _, _] and any n: Bin { bin.bytes == signed_decimal(n) }
+}
+
+spec fn differ_only_in_held_bin(plain: Cells, filled: Cells) -> Bool {
+  plain.size == 10 and filled.size == 10 and every column in 0..10 {
+    plain[column] == filled[column] or (column == 6 and plain[7] == "hold")
+  }
+}
+
+pub spec fn is_held_in(cells: [Text], held_in: Bin) -> Bool {
+  cells is [_, _, _, _, _, _, bin, action, _, _]
+    and action == "hold"
+    and bin.bytes == signed_decimal(held_in)
+}
