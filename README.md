@@ -54,9 +54,10 @@ one. The first of these that applies gives the rest:
 | The logged bin is correct | `keep` | The deciding test, if any | The `DIE` line |
 | Otherwise | `rebin` | The deciding test, if any | The `DIE` line |
 
-`bin` is the correct bin, and is empty for a held die, as is an unnamed lot or wafer. Lines end with
-a line feed, and a cell is quoted only if it has a comma, a double quote or a line break. The exit
-code is 0 if every action is `keep`, and 1 otherwise. Codes 2 and 3 are as for the report.
+`bin` is the correct bin. For a held die it's empty, unless you give `--hold-bin`. An unnamed lot or
+wafer is empty too. Lines end with a line feed, and a cell is quoted only if it has a comma, a
+double quote or a line break. The exit code is 0 if every action is `keep`, and 1 otherwise. Codes 2
+and 3 are as for the report.
 
 A test has a result if a line in the record says PASS or FAIL, and names that test and no other
 listed one. A die whose correct bin isn't the pass bin needs no other results, since testers stop at
@@ -86,6 +87,29 @@ bad input.
 **Careful: `--retests` trusts the lot and wafer ids.** If a `WAFER` line is missed, or every wafer's
 is followed by a `WAFER START` that you don't `--ignore`, one wafer's dies are taken for retests of
 another's. So check that `records` is what you expect.
+
+### A bin for every die
+A map can only be loaded for sorting if every die has a bin. With `--map --hold-bin N`, each held
+die is parked in one until someone looks at it:
+
+    $ tmp/main --tests examples/tests.csv --map --hold-bin 99 examples/wafer07.log
+    lot,wafer,x,y,records,logged_bin,bin,action,reason,where
+    A123,07,0,0,1,1,1,keep,,examples/wafer07.log:3
+    A123,07,1,0,1,4,5,rebin,VDD_LEAK_HI,examples/wafer07.log:9
+    A123,07,2,0,1,6,9,rebin,CONT_OPEN,examples/wafer07.log:14
+    A123,07,3,0,2,,99,hold,duplicate,"examples/wafer07.log:18, examples/wafer07.log:21"
+    A123,07,4,0,1,4,4,hold,the failing test isn't in the test list,examples/wafer07.log:26
+
+A held die stays in its `logged_bin`, which needn't follow first-fail order. If it has none, as with
+a duplicate or a record with no `BIN` line, it gets N. With `--retests`, only the standing record's
+bin counts. No other cell changes, so the action is still `hold` and the exit code is still 1.
+
+N is a whole number of 0 or more, and may be a test's fail bin. Without `--map`, `--hold-bin` is bad
+input.
+
+**A held die is never parked in the pass bin,** where it would be sorted as good. One that was
+logged there gets N. If N is itself the pass bin and a held die would get it, that's bad input, and
+no map is printed.
 
 ## The test list
 A CSV file in UTF-8, with a row for each test in execution order. It needs a header with the
@@ -220,10 +244,14 @@ lines and `BIN` lines that were recognized:
 
 **The map.** These hold for the records, and the proof stops at the cells, before they're quoted and
 joined.
-- Every die has exactly one row, and there are no other rows. Its cells are as the table above says,
-  from the die's standing record alone, so any bin follows first-fail order on that record.
+- Every die has exactly one row, and there are no other rows. Its cells are as described above,
+  from the die's standing record alone. So unless the die is held, its bin follows first-fail order
+  on that record.
+- With `--hold-bin`, every row has a number in `bin`, and no cell changes but a held die's `bin`.
 - A die only gets the pass bin if its last record is whole, has no flaw and has a result for every
   listed test. It has no failure either, provided that no test's fail bin is the pass bin.
+- No map that's written has a held die in the pass bin. If N is the pass bin, that's checked on each
+  run, and the map may be refused.
 - That map is what's written. If it's written in full, the exit code is 0 when every action is
   `keep`, and 1 otherwise. If it isn't, the code is 3.
 
@@ -239,7 +267,9 @@ joined.
 - Spotting the word `fail` or `failed` on a line that says PASS, and a `DIE` line at the end of
   another line.
 - That good input is accepted, that a log with no dies isn't, the error messages, and exit code 2.
-- The map's header, quoting and commas, the order of its rows, and that `--retests` needs `--map`.
+- The map's header, quoting and commas, and the order of its rows.
+- That `--retests` and `--hold-bin` need `--map`, and that a map is only refused for its hold bin if
+  a held die would get the pass bin.
 - The report's headings and padding, and that `main` exits with the code that was worked out.
 
 Whole audits and maps are compared with plain models, and audits with `--ignore` with an audit of
