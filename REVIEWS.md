@@ -45,3 +45,55 @@ These two are plain to see, but may be unwelcome:
 
 6. A log that's named twice, even through a link, makes all of its dies duplicates.
 7. `Stop on fail: off` in a header, or `Pass: 9 Fail: 1` in a footer, stops the audit.
+
+## 2027-01-07, after `--ignore`, `--map`, `--retests` and `--hold-bin`
+I ran the built program on about 75 small cases: the gaps that README.md and NOTES.md name, odd
+values of N, retests with missing or changed ids, damaged test lists, odd file names, links, pipes
+and a full disk. I compared about 18,000 generated maps, with every option, with a model that I
+wrote apart from the tests. Bug 1 was the only difference. A million held dies, the same dies
+retested or duplicated, 500,000 records of one die and a list of 20,000 tests each took 2 seconds or
+less, and under 1 GB. With 200 `--ignore` options, the million dies took 6 seconds.
+
+In the logs below, `/` stands for a line break. The pass bin is 1.
+
+### Bugs
+1. **A listed name of several fields loses to a shorter one if the log spaces it differently.** List
+   `IDD,3` and then `IDD LOW,6`. Take `DIE 0 0 / IDD PASS / IDD  LOW FAIL / BIN 3`, with two spaces
+   or a tab before `LOW`, as in a log with padded columns. README.md says that a name matches whole
+   fields, and wins over any shorter name inside it, and this isn't among the cases that it says the
+   audit can't see. So the die is misbinned, and belongs in bin 6. At the least it isn't correct.
+   The program printed `1 die: 1 correct` and exited with 0.
+   - With `BIN 6`, which is right, the die is listed as misbinned, and the map rebins it to 3.
+   - With `IDD:LOW` listed in place of `IDD LOW`, `IDD: LOW FAIL` is put down to `IDD` too.
+   - `DIE 0 0 / IDD  LOW PASS / IDD LOW PASS / BIN 3` is rebinned to the pass bin, where it should
+     be held with no result for `IDD`.
+
+### For the owner to decide
+I saw each of these. They follow README.md and NOTES.md, but could ship a bad die or scrap a good
+one. Unless a case gives its own list, the list is `CONT,9` and `VDD_LEAK,4`, and `…` stands for a
+pass of both.
+1. **Should the map move a die from a fail bin to the pass bin?** The gaps that only misled the
+   report now overrule a tester that was right. `DIE 0 0 / … / NEW_T NG / BIN 7` gets `rebin` to 1.
+   So does a die with `210 NEW_T FAIL` under `--ignore 210`, and one whose only line for a test is
+   `VDD_LEAK did not pass` or `VDD_LEAK SKIPPED pass=1`. Holding such dies would close the gap, but
+   someone would have to release each one that really is good.
+2. **Should `--retests` believe a second record in the same log?** In `LOT A / WAFER 1 / DIE 0 0 /
+   CONT FAIL / BIN 9 / Wafer 2 / DIE 0 0 / … / BIN 1`, wafer 1's failed die gets `keep` in bin 1,
+   wafer 2 has no row, and the exit code is 0. The same goes for a `WAFER START` after each `WAFER`
+   line, and for a `LOT` or `WAFER` line that follows NUL bytes or a Ctrl-Z, as a crash or joined
+   DOS files leave. Only `records` shows it.
+3. **Should a retest that matches no earlier die be pointed out?** If a die passes on `WAFER 07`,
+   and fails in a retest log that says `WAFER 7` or has no ids, it gets two rows. The first still
+   has `keep` in bin 1, and the exit code is 0.
+4. **Should a list with no tests be refused?** With just the header `test,bin`, the map rebins
+   `DIE 0 0 / BIN 4` to 1, since no test lacks a result. A list can also lose rows without warning:
+   in a column of notes, one cell that's just `"` joins every row up to the next such cell.
+5. **May a test's fail bin be the pass bin?** With `A,1` and `B,3` listed,
+   `DIE 0 0 / A FAIL / B FAIL / BIN 3` is rebinned to 1 although it failed B.
+6. **Should a gap before the first failure hold a die?** `DIE 0 0 / VDD_LEAK FAIL / BIN 9` is
+   rebinned to 4, although `CONT` has no result, and the tester's bin suggests that it failed.
+7. **Is every `fail` beside a listed name a failure?** A good die with a line `VDD_LEAK fail=0` or
+   `on fail goto CONT` is rebinned as a reject, and `--ignore` can't skip a line that names a test.
+8. **Is NOTES.md's open question settled the right way?** Against its ticket, `--hold-bin 99` gives
+   `DIE 0 0 / NEW_T FAIL / BIN 1` bin 99 and not 1, and `--hold-bin 1` refuses that map. I don't
+   count it as a bug, since the ticket's answer would sort a failed die as good.
