@@ -192,46 +192,57 @@ to the end of a line that broke off. The dies after it stay in the lot and wafer
 may show as duplicates, or with `--retests` replace that wafer's dies.
 
 ## What's proved
-**Names.** A match always has a separator or an end of the line on each side. The rest holds if the
-search library finds just the names that are there, which is only tested: a match spells its name,
-no match is inside a longer whole name, and a whole name is only left out if it's inside a match.
-
-**Lines.** These rest on the search in the same way, and are for lines that `--ignore` doesn't skip.
+A log's lines are read into records, and the report and the map are made from those. Each step is
+proved for what the step before gave it, so no proof closes a gap under "What the audit can't see".
 A *flaw* is what makes a die unchecked.
-- Only a line that begins with `LOT`, `WAFER`, `DIE` or `BIN` is read as one. Such a line is never
-  read as anything else, unless the keyword is part of a test's name.
-- Any other line that says FAIL is a failure of the one listed test that it names. If it names none
-  or several, or also says PASS, it's a flaw.
-- A line is only read as a test's pass if it says PASS and not FAIL, and names that test and no
-  other listed one. Any such line that doesn't begin with a keyword is that test's pass, or a flaw
-  if it also has the letters `fail`.
+
+**Names.** A name only matches with a separator or an end of the line on each side. The other rules
+for names and lines assume that the search finds just the names that are there, which is only
+tested.
+- The longest name wins: no match is inside a longer name on that line, and a name is only passed
+  over if it's inside a match.
+- A match is its name exactly as listed, down to the separators inside it. So nothing is proved of
+  a name that the log spaces differently. With a tab for the space in `IDD LOW`, a listed `IDD`
+  matches in its place.
+
+**Lines.** These are for lines that `--ignore` doesn't skip. The *keywords* are `LOT`, `WAFER`,
+`DIE` and `BIN`.
+- Only a line that begins with a keyword is read as that keyword's line. Such a line is never read
+  as anything else, unless the keyword is part of a test's name.
 - A listed name, such as `WAFER ID`, is never read as a `LOT` or `WAFER` line.
+- Unless it's a keyword's line, a line that says FAIL is a failure of the one listed test that it
+  names. If it names none or several, or also says PASS, it's a flaw.
+- A line is only a test's pass if it says PASS and not FAIL, and names that test and no other listed
+  one. Such a line always is one, unless it begins with a keyword or has the letters `fail`. With
+  those letters it's a pass or a flaw, and which one is only tested.
 - Inside a record, a line that names a listed test or has the letters `fail` is only passed over if
-  it says PASS. The letters in a `Pass/Fail` field don't count, and a line with no others is never
-  taken to mention a failure.
+  it says PASS.
+- The field `Pass/Fail` never counts as a mention of a failure.
 
-**`--ignore`.** These hold for the fields that each TEXT was split into, and for the names, `DIE`
-lines and `BIN` lines that were recognized:
-- A line is skipped exactly when it matches and isn't one of the exceptions above. Then it only
-  counts in the line numbers. Any other line is classified as it is without the option.
-- Whatever is ignored, no `DIE` or `BIN` line is skipped. Inside a record, nor is a listed test's
-  failure or a `LOT` or `WAFER` line, and two records that ran together still stop the audit.
+**`--ignore`.**
+- A line is skipped exactly when it matches and isn't one of the exceptions under "Skipping harmless
+  lines". Then it only counts in the line numbers. Any other line is read as it is without the
+  option.
+- Whatever is ignored, no well-formed `DIE` or `BIN` line is skipped. Inside a record, nor is a
+  listed test's failure, a `LOT` or `WAFER` line, or a line that's seen to end with a `DIE` line.
 
-**Records.** These hold for the lines that weren't skipped, as they were classified:
+**Records.** These are for lines that `--ignore` doesn't skip, too.
 - Each `DIE` line gives exactly one record, with that line's coordinates and place, and the lot and
   wafer that its own log last named.
-- The record has its first flaw, if it has any, and the bin of any `BIN` line. Otherwise it's flawed
-  if it has no `BIN` line. If it does, it has exactly its own failures and bin, and the earliest
-  test that has neither a pass nor a failure among its own lines.
-- No line that says FAIL is lost. It's among its record's failures, or that record is flawed, or it
-  stops the audit. A failure that's written another way is only noticed inside a record.
+- A record has the bin of its own `BIN` line. It's flawed exactly when it has no `BIN` line or one
+  of its lines is a flaw. Of several flaws, it keeps the first.
+- A record that isn't flawed has exactly its own failures. Its earliest test with no result is found
+  from its own lines alone.
+- No result of FAIL is lost. It's among its record's failures, or that record is flawed, or it stops
+  the audit. But `WAFER FAIL` and `LOT FAIL` give an id, and not a result. A failure that's written
+  another way is only noticed inside a record.
 
-**Verdicts.** These hold for the records:
+**Verdicts.**
 - A die's correct bin is that of its earliest failure in program order, however its failures were
   ordered in the log, and the pass bin if it has none.
 - Every die gets exactly one verdict. It's "duplicate" exactly when the die has several records.
-- A die with one complete record is called misbinned exactly when its bins differ, and the verdict
-  has both bins and the deciding test. A die with one flawed record is called unchecked.
+- A die with one record is called unchecked if that's flawed. Otherwise it's called misbinned
+  exactly when its bins differ, and the verdict has both bins and the deciding test.
 - A die that failed a test but was logged in the pass bin is never called correct, provided that no
   test's fail bin is the pass bin.
 
@@ -240,13 +251,12 @@ lines and `BIN` lines that were recognized:
   rows. The row has the die's own bins and deciding test, or its reason, and its line numbers.
 - The last line's counts are those of the rows and of the correct dies, and add up to its total.
 - That report is what's written. If it's written in full, the exit code is 0 when every die has one
-  complete record with the right bin, and 1 otherwise. If it isn't, the code is 3.
+  record, with no flaw and the right bin, and 1 otherwise. If it isn't, the code is 3.
 
-**The map.** These hold for the records, and the proof stops at the cells, before they're quoted and
-joined.
-- Every die has exactly one row, and there are no other rows. Its cells are as described above,
-  from the die's standing record alone. So unless the die is held, its bin follows first-fail order
-  on that record.
+**The map.** The proof stops at the cells, before they're quoted and joined.
+- Every die has exactly one row, and there are no other rows. Its cells are as "The bin map"
+  describes. So unless the die is held, its bin follows first-fail order on its standing record
+  alone.
 - With `--hold-bin`, every row has a number in `bin`, and no cell changes but a held die's `bin`.
 - A die only gets the pass bin if its last record is whole, has no flaw and has a result for every
   listed test. It has no failure either, provided that no test's fail bin is the pass bin.
@@ -258,11 +268,13 @@ joined.
 **The test list.** One that's accepted has no empty or repeated name.
 
 ## What's only tested
-- That the search library finds just the names that are there. It's compared with a slow search,
-  with every separator.
+- That the search finds just the names that are there. That covers both the search library and the
+  code that calls it. It's compared with a slow search, with every separator.
 - Reading the test list, including its order, its bins and the names that are reserved.
-- Reading the options, splitting each `--ignore` TEXT into fields, and passing those and each log's
-  lines and name on to the proved code.
+- Reading the options, and splitting each `--ignore` TEXT into fields.
+- Handing the options and each log's lines and name to the proved code, and handing the records on
+  to the report or the map. That includes keeping the logs in order, which decides the record that
+  stands with `--retests`.
 - Reading the ids and numbers on `LOT`, `WAFER`, `DIE` and `BIN` lines.
 - Spotting the word `fail` or `failed` on a line that says PASS, and a `DIE` line at the end of
   another line.
