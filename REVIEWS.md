@@ -97,3 +97,56 @@ pass of both.
 8. **Is NOTES.md's open question settled the right way?** Against its ticket, `--hold-bin 99` gives
    `DIE 0 0 / NEW_T FAIL / BIN 1` bin 99 and not 1, and `--hold-bin 1` refuses that map. I don't
    count it as a bug, since the ticket's answer would sort a failed die as good.
+
+## 2027-01-07, a second look at the same code
+I looked where the last review didn't, with about 110 small cases: line endings, encodings and
+control characters, names that are numbers or overlap, repeated and odd options, closed and
+non-blocking streams, signals, and the program's own output as a log. I compared about 4,400
+generated reports, of 1.5 million dies in all, with a model of my own, and found no difference. They
+had up to 5,000 tests, with long, nested and non-ASCII names, and came through a pipe in uneven
+pieces. Patterned coordinates, 500,000 wafers and 3 million failures in one record each took under a
+second. A list of 100,000 names of about 100 characters took 2 seconds and 2.2 GB. The slowest was
+one unlikely line that names `FAIL SAFE` 80,000 times, at 6 seconds.
+
+In the logs below, `/` stands for a line feed, and `<CR>` for a carriage return without one. Unless
+a case gives its own list, the list is `CONT,9` and `VDD_LEAK,4`, and `…` stands for a pass of both.
+The pass bin is 1.
+
+### Bugs
+1. **A lone carriage return puts one test's failure down to another.** Take `DIE 0 0 / CONT PASS /
+   testing VDD_LEAK<CR>NEW_T FAIL / BIN 4`, as captured from a console that overwrites a progress
+   line. The die is unchecked. README.md doesn't list a carriage return among the separators, so
+   either it ends a line, or it's part of a field, and either way the line that fails names no
+   listed test. The program printed `1 die: 1 correct` and exited with 0, and the map has `keep`
+   with the reason `VDD_LEAK`. With `BIN 7`, the map rebins the die to 4, where it should hold it.
+   It takes a log that mixes line endings. The tests treat a carriage return as a separator, so
+   README.md may be what's wrong, but then see question 1.
+
+The last review's bug, on a name that the log spaces differently, is still there. It doesn't need a
+shorter name in the list, so try these too once it's fixed. Each has two spaces inside the name.
+- With only `IDD LOW,3` listed and `--ignore IDD`, `DIE 0 0 / IDD  LOW FAIL / BIN 1` is called
+  correct, with exit code 0. By rule 6 that failure can't be skipped, and the die belongs in bin 3.
+- With `WAFER ID` listed, `WAFER 1 / WAFER  ID / DIE 0 0 / BIN 1 / WAFER 2 / WAFER  ID / DIE 0 0 /
+  BIN 4` gives one duplicate on a wafer called `ID`. The second die is misbinned on wafer 2.
+
+### For the owner to decide
+I saw each of these. None breaks a rule in README.md or NOTES.md, but each could mislead.
+1. **Should a log be refused if part of it is in another format?** A log that's all UTF-16, or whose
+   lines all end in `<CR>`, is refused. Joined to the end of a good log, it can be passed over, and
+   its dies are then in neither the report nor the map, with exit code 0. I saw that for
+   `DIE 1 0 / CONT FAIL / BIN 1` in UTF-16, and for `Tester 2<CR>DIE 1 0<CR>CONT PASS<CR>BIN 4<CR>`.
+   In the same way `loading<CR>WAFER 2` is missed, so with `--retests` wafer 2 replaces wafer 1.
+2. **Should a second `--tests` be refused?** It replaces the first without warning, though an
+   engineer whose program was patched may well give both lists. `DIE 0 0 / CONT PASS / BIN 4` is
+   held with no result for `VDD_LEAK`. Add a second list of just `CONT,9`, and it's rebinned to 1.
+   The last `--pass-bin` or `--hold-bin` wins too.
+3. **Should a new lot keep the last lot's wafer id?** In `LOT A / WAFER 1 / DIE 5 5 / CONT FAIL /
+   BIN 9 / LOT B / DIE 0 0 / CONT FAIL / BIN 9 / DIE 0 0 / … / BIN 1`, lot B names no wafer, but its
+   die is put on wafer 1. So `--retests` gives it `keep` in bin 1, with exit code 0. With lot B in a
+   file of its own, it's held as a duplicate.
+4. **Are tests ever listed by number?** A measured value then reads as a name. With `100,9` and
+   `200,4` listed, the unlisted `300 100 mV FAIL` counts as a failure of test 100, and the map
+   rebins the die to 9. `100 200 mV PASS` is a result for neither test, so a good die is held.
+5. **Should a `DIE` line that's stuck to a broken line stop the audit outside a record too?** If its
+   own record is also cut short with no FAIL, as in `BIN 1 / Time 1DIE 1 0 / CONT PASS / DIE 2 0`,
+   die 1 0 is left out without warning.
