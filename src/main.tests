@@ -1016,3 +1016,69 @@ test "the map of two logs agrees with a plain model" (
     }
   })
 }
+
+const two_tests = "test,bin\nCONT,9\nVDD_LEAK,4\n"
+
+fn run_on(list: Str, options: Str, log: [u8]) -> CommandResult {
+  write_file("t.csv", list)
+  write_file("a.log", log)
+  run_command("--tests t.csv {options} a.log")
+}
+
+test "the map holds a die that the tester didn't pass, unless another hold comes first"
+    with scenarios {
+  passes = "CONT PASS\nVDD_LEAK PASS\nMONITOR PASS\n"
+  log = "DIE 0 0\n{passes}NEW_T NG\nBIN 7\n"
+    + "DIE 1 0\n{passes}210 NEW_T FAIL\nBIN 7\n"
+    + "DIE 2 0\nCONT PASS\nVDD_LEAK PASS\nMONITOR FAIL\nBIN 3\n"
+    + "DIE 3 0\nCONT PASS\nBIN 7\n"
+    + "DIE 4 0\n{passes}BIN 1\n"
+    + "DIE 5 0\nCONT FAIL\nBIN 1\n"
+    + "DIE 6 0\nCONT FAIL\nBIN 4\n"
+  rows = """
+    ,,0,0,1,7,,hold,the tester didn't pass it,a.log:1
+    ,,1,0,1,7,,hold,the tester didn't pass it,a.log:7
+    ,,2,0,1,3,,hold,the tester didn't pass it,a.log:13
+    ,,3,0,1,7,,hold,no result for VDD_LEAK,a.log:18
+    ,,4,0,1,1,1,keep,,a.log:21
+    ,,5,0,1,1,9,rebin,CONT,a.log:26
+    ,,6,0,1,4,9,rebin,CONT,a.log:29
+    """
+  with_tool(() => {
+    expect run_on("{two_tests}MONITOR,1\n", "--map --ignore 210", log) == printed_map(1, rows)
+  })
+}
+
+test "the tester has to have passed the standing record, and no other" with scenarios {
+  passes = "CONT PASS\nVDD_LEAK PASS\n"
+  first = "LOT A\nWAFER 1\nDIE 0 0\n{passes}BIN 7\nDIE 1 0\n{passes}BIN 1\n"
+    + "DIE 2 0\nNEW_T FAIL\nBIN 1\n"
+  second = "LOT A\nWAFER 1\nDIE 0 0\n{passes}BIN 1\nDIE 1 0\n{passes}BIN 6\n"
+  rows = """
+    A,1,0,0,2,1,1,keep,,b.log:3
+    A,1,1,0,2,6,6,hold,the tester didn't pass it,b.log:7
+    A,1,2,0,1,1,99,hold,the failing test isn't in the test list,a.log:12
+    """
+  with_tool(() => {
+    write_file("t.csv", two_tests)
+    write_file("a.log", first)
+    write_file("b.log", second)
+    expect run_command("--tests t.csv --map --retests --hold-bin 99 a.log b.log")
+      == printed_map(1, rows)
+  })
+}
+
+test "the report lists a die that the tester didn't pass as misbinned" with scenarios {
+  stdout = """
+    Misbinned
+    Lot  Wafer  X  Y  Logged bin  Correct bin  Deciding test  Where
+    -    -      0  0  7           1            (no failure)   a.log:1
+
+    1 die: 0 correct, 1 misbinned, 0 duplicate, 0 unchecked
+
+    """
+  with_tool(() => {
+    expect run_on(two_tests, "", "DIE 0 0\nCONT PASS\nVDD_LEAK PASS\nNEW_T NG\nBIN 7\n")
+      == CommandResult { exit_code: 1, stdout }
+  })
+}
