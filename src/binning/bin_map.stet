@@ -33,6 +33,15 @@ pub fn rows(program: Program, records: [Record], retests: Bool) -> Map<Die, Row>
     }
   }
 
+  // Nor is one that the tester rejected, since no log shows every reason for a reject.
+  claim every die, row in result {
+    if gives_pass_bin(row, program) {
+      records.filter(record => record.die == die).last() is some(last)
+        and last.outcome is :complete(_, logged_bin, _)
+        and logged_bin == program.pass_bin
+    }
+  }
+
   var by_die = Map<Die, Row>()
   for die, group in records.group_by(record => record.die) {
     by_die[die] = row_for(die, group, program, retests)
