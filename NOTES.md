@@ -1,13 +1,7 @@
 # Notes
 
 ## Open questions about the spec
-1. **May `--hold-bin` park a held die in the pass bin?** Its ticket says that a held die repeats its
-   `logged_bin`, and that N is any bin. Either can be the pass bin, and a sorter that goes by `bin`
-   would then ship a die that may have failed. The ticket lets a held die off first-fail order, but
-   not off rule 8, so rule 8 is kept on just those inputs:
-   - A held die that was logged in the pass bin has no bin to stay in, and gets N.
-   - If N is the pass bin and a held die would get it, that's bad input, and no map is printed. If
-     no die would get it, the map is printed as usual.
+None.
 
 ## Rules that must always hold
 1. A die's correct bin is the bin of its earliest failing test in program order, whatever order the
@@ -23,8 +17,9 @@
 6. Whatever is ignored, every well-formed DIE line gives one record, with its own BIN line and every
    failure of a listed test in it.
 7. A line that matches no TEXT of `--ignore` is classified just as it is without the option.
-8. The map gives the pass bin only to a die whose standing record is whole, has no problem, and has
-   a result for every listed test. So a held die never gets it, even with `--hold-bin`.
+8. The map gives the pass bin only to a die whose standing record was logged in it, is whole, has no
+   problem, and has a result for every listed test. A held die never gets it, even with
+   `--hold-bin`.
 9. Every die has exactly one row in the map. Unless the die is held, its bin follows first-fail
    order on the standing record alone.
 10. A die's standing record is its only one. With `--retests`, it's the last one of a die that has

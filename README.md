@@ -52,7 +52,8 @@ one. The first of these that applies gives the rest:
 | The report would call the record unchecked | `hold` | As in the report | As in the report |
 | The correct bin is the pass bin, but a listed test has no result | `hold` | `no result for NAME`, the earliest in program order | The `DIE` line |
 | The logged bin is correct | `keep` | The deciding test, if any | The `DIE` line |
-| Otherwise | `rebin` | The deciding test, if any | The `DIE` line |
+| The correct bin is the pass bin | `hold` | `the tester didn't pass it` | The `DIE` line |
+| Otherwise | `rebin` | The deciding test | The `DIE` line |
 
 `bin` is the correct bin. For a held die it's empty, unless you give `--hold-bin`. An unnamed lot or
 wafer is empty too. Lines end with a line feed, and a cell is quoted only if it has a comma, a
@@ -63,6 +64,10 @@ A test has a result if a line in the record says PASS or FAIL, and names that te
 listed one. A die whose correct bin isn't the pass bin needs no other results, since testers stop at
 a failure. The report doesn't look for missing results, so it can call a die correct that the map
 holds.
+
+**The map never moves a die into the pass bin,** since no log shows every reason for a reject. That
+goes for a die whose deciding test has the pass bin, too. The report still lists such a die as
+misbinned. A good die that was rejected by mistake needs a retest, or a release by hand.
 
 **With a log of failures alone, the map holds every good die,** since nothing shows that its tests
 ran. And **what the audit can't see, the map can't either** (see the list below).
@@ -258,8 +263,9 @@ tested.
   describes. So unless the die is held, its bin follows first-fail order on its standing record
   alone.
 - With `--hold-bin`, every row has a number in `bin`, and no cell changes but a held die's `bin`.
-- A die only gets the pass bin if its last record is whole, has no flaw and has a result for every
-  listed test. It has no failure either, provided that no test's fail bin is the pass bin.
+- A die only gets the pass bin if its last record was logged in it, is whole, has no flaw and has a
+  result for every listed test. It has no failure either, provided that no test's fail bin is the
+  pass bin.
 - No map that's written has a held die in the pass bin. If N is the pass bin, that's checked on each
   run, and the map may be refused.
 - That map is what's written. If it's written in full, the exit code is 0 when every action is

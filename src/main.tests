@@ -666,7 +666,7 @@ test "the map has every die, in the order of the log" with scenarios {
     A123,07,1,0,1,1,1,keep,,a.log:3
     A123,07,0,0,1,1,5,rebin,VDD_LEAK_HI,a.log:8
     A123,07,2,-1,1,4,9,rebin,CONT,a.log:13
-    A123,07,3,0,1,5,1,rebin,,a.log:17
+    A123,07,3,0,1,5,,hold,the tester didn't pass it,a.log:17
     A123,07,4,0,1,4,4,keep,VDD_LEAK,a.log:22
     """
   with_tool(() => { expect map_log(log) == printed_map(1, rows) })
@@ -942,6 +942,10 @@ fn mapped_at(log: [SampleLine], start: Size, name: Str, pass_bin: Int) -> Text {
   }
 
   action = if logged == "{correct}" { "keep" } else { "rebin" }
+  if action == "rebin" and correct == pass_bin {
+    return "{logged},,hold,the tester didn't pass it,{name}:{start + 1}"
+  }
+
   "{logged},{correct},{action},{deciding?.text else ""},{name}:{start + 1}"
 }
 

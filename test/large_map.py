@@ -31,11 +31,14 @@ def test_die():
     results.pop(dropped, None)
     failed = [at for at in failed if at != dropped]
 
-    # This tester has a bug: it doesn't bin by the earliest failure.
-    logged = bins[failed[0]] if failed else 1
+    # This tester has a bug: it doesn't bin by the earliest failure. It also rejects a few dies for
+    # a reason that it doesn't log.
+    logged = bins[failed[0]] if failed else 7 if rng.random() < 0.02 else 1
     correct, reason = (bins[min(failed)], names[min(failed)]) if failed else (1, "")
     if correct == 1 and dropped is not None:
         cells = f"{logged},,hold,no result for {names[dropped]}"
+    elif correct == 1 and logged != 1:
+        cells = f"{logged},,hold,the tester didn't pass it"
     else:
         cells = f"{logged},{correct},{'keep' if logged == correct else 'rebin'},{reason}"
 

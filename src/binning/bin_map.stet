@@ -6,13 +6,14 @@ part bin_map_spec
 import model { Bin, Die, Flaw, Location, Program, Record, TestIndex }
 import ./first_fail { Derived, derive, is_first_fail }
 
-// The last three hold the die.
+// The last four hold the die.
 pub type Ruling =
   | keep(derived: Derived, location: Location)
   | rebin(derived: Derived, location: Location)
   | duplicate(locations: List<Location>)
   | unchecked(flaw: Flaw, location: Location)
   | no_result(test: TestIndex, location: Location)
+  | not_passed(location: Location)
 
 // `logged_bin` is that of the die's standing record.
 pub data Row { records: Size, logged_bin: Bin?, ruling: Ruling }
@@ -86,6 +87,8 @@ fn rule_on(program: Program, record: Record) -> Ruling {
         :no_result(covered, record.location)
       } else if derived.bin == logged_bin {
         :keep(derived, record.location)
+      } else if derived.bin == program.pass_bin {
+        :not_passed(record.location)
       } else {
         :rebin(derived, record.location)
       }

@@ -26,8 +26,12 @@ fn ruling_on(outcome: Outcome) -> Ruling { rows_for([(origin, outcome)])[0].ruli
 
 test "a die keeps its bin only if that's the correct one" {
   expect ruling_on(:complete([], 1, 3)) == :keep(passed, at(0))
-  expect ruling_on(:complete([], 6, 3)) == :rebin(passed, at(0))
+  expect ruling_on(:complete([2], 1, 3)) == :rebin(Derived { bin: 6, deciding_test: 2 }, at(0))
   expect ruling_on(:complete([2, 0], 6, 3)) == :rebin(Derived { bin: 9, deciding_test: 0 }, at(0))
+}
+
+test "a die is never moved into the pass bin, even by a failure" {
+  expect ruling_on(each(:complete([], 6, 3), :complete([2, 1], 6, 3))) == :not_passed(at(0))
 }
 
 test "the pass bin needs a result for every test, whatever bin was logged" {
@@ -93,13 +97,15 @@ fn bin_for(outcome: Outcome, hold_bin: Bin?) -> Bin? {
 
 test "a die that isn't held gets its correct bin, whatever the hold bin" {
   hold_bin: Bin? = each(none, 1, 99)
-  expect bin_for(:complete([], 6, 3), hold_bin) == 1
+  expect bin_for(:complete([], 1, 3), hold_bin) == 1
+  expect bin_for(:complete([0], 6, 3), hold_bin) == 9
   expect bin_for(:complete([2], 6, 0), hold_bin) == 6
 }
 
 test "a held die stays in its logged bin, but only if there's a hold bin" {
   logged = each(0, 4)
-  outcome: Outcome = each(:flawed(:unknown_test, at(7), logged), :complete([], logged, 2))
+  outcome: Outcome =
+    each(:flawed(:unknown_test, at(7), logged), :complete([], logged, 2), :complete([], logged, 3))
   expect bin_for(outcome, 99) == logged
   expect bin_for(outcome, none) is none
 }

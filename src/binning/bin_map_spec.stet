@@ -35,6 +35,10 @@ spec fn is_ruling_on(ruling: Ruling, program: Program, record: Record) -> Bool {
         return ruling == :no_result(covered, record.location)
       }
 
+      if earns_pass_bin and logged_bin != program.pass_bin {
+        return ruling == :not_passed(record.location)
+      }
+
       (:keep(derived, location) | :rebin(derived, location)) = ruling else return false
       is_first_fail(derived, program, failures)
         and (ruling is :keep(_, _)) == (derived.bin == logged_bin)

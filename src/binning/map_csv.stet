@@ -58,6 +58,7 @@ fn cells_for(die: Die, row: Row, program: Program, log_names: [Text], hold_bin: 
     :unchecked(flaw, location) => held(flaw.message, describe(location, log_names))
     :no_result(test, location) =>
       held("no result for {program.tests[test].name}", describe(location, log_names))
+    :not_passed(location) => held("the tester didn't pass it", describe(location, log_names))
   }
 
   start + details

@@ -15,6 +15,7 @@ test "each kind of ruling has its cells" {
     (die(1), Row { records: 1, logged_bin: 9, ruling: :rebin(failed, at(1, 1200)) }),
     (die(2), Row { records: 2, logged_bin: none, ruling: :duplicate([at(0, 8), at(1, 2)]) }),
     (die(3), Row { records: 1, logged_bin: 1, ruling: :no_result(0, at(0, 12)) }),
+    (die(4), Row { records: 1, logged_bin: 7, ruling: :not_passed(at(0, 20)) }),
     (unnamed, Row { records: 1, logged_bin: none, ruling: :unchecked(:no_bin, at(1, 40)) }),
   ])
   expect render(tabulate(Program { tests, pass_bin: 1 }, rows, ["a.log", "b.log"], none)) == """
@@ -23,6 +24,7 @@ test "each kind of ruling has its cells" {
     A1,07,1,2,1,9,6,rebin,SCAN,b.log:1200
     A1,07,2,2,2,,,hold,duplicate,"a.log:8, b.log:2"
     A1,07,3,2,1,1,,hold,no result for CONT,a.log:12
+    A1,07,4,2,1,7,,hold,the tester didn't pass it,a.log:20
     ,,5,6,1,,,hold,the record has no BIN line,b.log:40
 
     """

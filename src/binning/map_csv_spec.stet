@@ -23,7 +23,7 @@ spec fn are_cells_for(
     and match row.ruling {
       :keep(derived, _) => action == "keep" and bin.bytes == signed_decimal(derived.bin)
       :rebin(derived, _) => action == "rebin" and bin.bytes == signed_decimal(derived.bin)
-      :duplicate(_) | :unchecked(_, _) | :no_result(_, _) =>
+      :duplicate(_) | :unchecked(_, _) | :no_result(_, _) | :not_passed(_) =>
         action == "hold" and shows_held_bin(bin, row, program, hold_bin)
     }
     and shows_reason(reason, row, program)
@@ -33,7 +33,8 @@ spec fn are_cells_for(
       :keep(_, location)
         | :rebin(_, location)
         | :unchecked(_, location)
-        | :no_result(_, location) => places.bytes == place(location, log_names)
+        | :no_result(_, location)
+        | :not_passed(location) => places.bytes == place(location, log_names)
     }
 }
 
@@ -53,6 +54,7 @@ spec fn shows_reason(cell: Str, row: Row, program: Program) -> Bool {
     :unchecked(flaw, _) => cell == flaw.message
     :no_result(index, _) => program.tests.get(index) is some(test)
       and cell.bytes == "no result for ".bytes + test.name.bytes
+    :not_passed(_) => cell == "the tester didn't pass it"
   }
 }
 
