@@ -9,7 +9,7 @@ None.
 2. Every die whose logged bin disagrees is listed, with both bins and the test that decided. No die
    whose bin agrees is called misbinned.
 3. A test name matches only in full, and the longest name wins: VDD_LEAK never matches inside
-   VDD_LEAK_HI.
+   VDD_LEAK_HI. The separators between a name's fields never change which test a line names.
 4. No die appears in the report more than once. A die that was logged twice is listed there as a
    duplicate, and as nothing else.
 5. A die is never called correct when its record is cut short or has a failure that can't be placed
@@ -50,10 +50,9 @@ None.
   footer after it as inside that record.
 - An unchecked die is shown with the first problem in its record.
 - Within each section of the report, dies are in the order in which they were first logged.
-- A test list is refused if a name is repeated, is empty, has a line break, or is exactly a keyword
-  or a result, such as BIN or FAIL. Tests may share a bin, and it may be the pass bin.
-- A test list is also refused if it has two `test` or two `bin` columns, or a row with more or fewer
-  cells than the header.
+- Tests may share a bin, and it may be the pass bin.
+- A test list is refused if a name has a line feed in it, or the list has two `test` or two `bin`
+  columns, or a row with more or fewer cells than the header.
 - A die that fails a test whose fail bin is the pass bin needs a result for every test too, or the
   map holds it.
 - In the map, a carriage return counts as a line break, so a cell that has one is quoted. Cells are

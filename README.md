@@ -119,7 +119,9 @@ no map is printed.
 ## The test list
 A CSV file in UTF-8, with a row for each test in execution order. It needs a header with the
 columns `test` and `bin` (the test's fail bin). Other columns are ignored. A name may have spaces
-and colons in it.
+and other separators in it, and output shows it as it's listed. The list is refused if a name has no
+field, has the same fields as an earlier one, as `IDD:LOW` has after `IDD LOW`, or is just one field
+that's a keyword or a result, such as `BIN` or `FAIL:`.
 
 ## The datalogs
 A log is text, with the lines below. A tester that writes another format needs a converter.
@@ -133,7 +135,9 @@ A log is text, with the lines below. A tester that writes another format needs a
 
 Other lines are ignored. Fields are separated by spaces, tabs, form feeds or any of `, ; : = | "`. A
 form feed doesn't begin a new line. A test's name matches only whole fields, case included. It may
-span several, as `IDD LOW` does, and then wins over any shorter name inside it.
+span several, as `IDD LOW` does, and then wins over any shorter name inside it. It matches wherever
+its fields come in a row, whatever separators the list or the log has around them, so `IDD  LOW` and
+`IDD: LOW` are that test too.
 
 A die is **unchecked** if its record has no `BIN` line, a failing line that names no listed test or
 several, a listed test with no result, or a line with both results. So is one whose record mentions
@@ -202,13 +206,11 @@ proved for what the step before gave it, so no proof closes a gap under "What th
 A *flaw* is what makes a die unchecked.
 
 **Names.** A name only matches with a separator or an end of the line on each side. The other rules
-for names and lines assume that the search finds just the names that are there, which is only
-tested.
+for names and lines assume that the search finds just the names whose fields come in a row, whatever
+separates them, which is only tested.
 - The longest name wins: no match is inside a longer name on that line, and a name is only passed
   over if it's inside a match.
-- A match is its name exactly as listed, down to the separators inside it. So nothing is proved of
-  a name that the log spaces differently. With a tab for the space in `IDD LOW`, a listed `IDD`
-  matches in its place.
+- A match has exactly its name's fields.
 
 **Lines.** These are for lines that `--ignore` doesn't skip. The *keywords* are `LOT`, `WAFER`,
 `DIE` and `BIN`.
@@ -271,11 +273,12 @@ tested.
 - That map is what's written. If it's written in full, the exit code is 0 when every action is
   `keep`, and 1 otherwise. If it isn't, the code is 3.
 
-**The test list.** One that's accepted has no empty or repeated name.
+**The test list.** In one that's accepted, every name has a field, and no two have the same fields.
+Splitting a name into its fields is only tested.
 
 ## What's only tested
-- That the search finds just the names that are there. That covers both the search library and the
-  code that calls it. It's compared with a slow search, with every separator.
+- That the search finds just the names that are there, however they're spaced. That covers both the
+  search library and the code that calls it. It's compared with a slow search, with every separator.
 - Reading the test list, including its order, its bins and the names that are reserved.
 - Reading the options, and splitting each `--ignore` TEXT into fields.
 - Handing the options and each log's lines and name to the proved code, and handing the records on

@@ -49,7 +49,7 @@ pub type Scanner {
 
   claim @log.lot == current_lot(@entries) and @log.wafer == current_wafer(@entries)
 
-// Returns none if a test's name is empty, or if the names are too large to search for.
+// Returns none if a test's name has no field, or if the names are too large to search for.
 pub fn Scanner.new(program: Program, ignored: [Prefix] = []) -> Scanner? {
   claim if result is some(scanner) {
     scanner.vocabulary.is_for(program)

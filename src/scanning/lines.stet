@@ -48,7 +48,7 @@ pub fn without_mark(line: [u8]) -> [u8] { line.strip_prefix("\u{feff}") else lin
 pub type Vocabulary { finder: Finder, terms: List<Term> }
   claim @terms.size == @finder.names.size
 
-// Returns none if a test's name is empty, or if the names are too large to search for.
+// Returns none if a test's name has no field, or if the names are too large to search for.
 pub fn Vocabulary.new(program: Program) -> Vocabulary? {
   claim if result is some(vocabulary) { vocabulary.is_for(program) }
 

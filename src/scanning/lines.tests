@@ -1,7 +1,7 @@
 import model { Test }
 
 fn classify(line: [u8]) -> Line {
-  names: List<Text> = ["VDD_LEAK", "VDD_LEAK_HI", "DIE X", "FAIL SAFE", ":VDD_LEAK", ":BIN ID"]
+  names: List<Text> = ["VDD_LEAK", "VDD_LEAK_HI", "DIE X", "FAIL SAFE", ":VDD_LEAK LO", ":BIN ID"]
   program = Program { tests: names.map(name => Test { name, fail_bin: 5 }), pass_bin: 1 }
   vocabulary = Vocabulary.new(program) else panic("the names are valid")
   vocabulary.classify(line)
@@ -47,7 +47,8 @@ test "a test's name wins over a LOT or WAFER line, but not over a DIE or BIN lin
   names: List<Text> = ["LOT ID", "WAFER:ID", "DIE 1", "BIN 2"]
   program = Program { tests: names.map(name => Test { name, fail_bin: 5 }), pass_bin: 1 }
   vocabulary = Vocabulary.new(program) else panic("the names are valid")
-  expect vocabulary.classify(each("LOT ID", " WAFER:ID;")) == :unclear(:no_result, false)
+  expect vocabulary.classify(each("LOT ID", "LOT=ID", " WAFER:ID;", "WAFER  ID"))
+    == :unclear(:no_result, false)
   expect vocabulary.classify("LOT ID7") == :lot("ID7")
   expect vocabulary.classify("DIE 1 2") == :die(1, 2)
   expect vocabulary.classify("BIN 2") == :bin(2)
@@ -111,8 +112,8 @@ test "a listed name may have Pass/Fail in it" {
 }
 
 test "the longest name wins at the start of a line, even if it begins with a separator" {
-  expect classify(each(":VDD_LEAK FAIL", " :VDD_LEAK FAIL", "7 :VDD_LEAK FAIL")) == :failure(4)
-  expect classify(each(":BIN ID FAIL", "  :BIN ID FAIL")) == :failure(5)
+  expect classify("{each("", ":", " :", "7 :")}VDD_LEAK LO FAIL") == :failure(4)
+  expect classify(each("BIN ID FAIL", ":BIN ID FAIL", "  :BIN ID FAIL")) == :failure(5)
 }
 
 test "a listed name that ends with DIE doesn't hide a DIE line" {

@@ -1,4 +1,5 @@
 // Finds names in a line, in full and with the longest winning, in one pass however many there are.
+// A name is its fields, so it doesn't matter which separators it or the line has around them.
 import extra/multi_search { Match, Searcher }
 
 // What may stand beside a name. Any other byte continues it, so that VDD_LEAK isn't found in
@@ -16,11 +17,18 @@ spec fn stands_alone(found: Match, line: [u8]) -> Bool {
     and (found.end == line.size or (line.get(found.end) is some(after) and is_separator(after)))
 }
 
-// Whether the line has the match's name at the match's place, and not as part of a longer word.
+spec fn fields_of(text: [u8]) -> [[u8]] {
+  text.split_where(byte => is_separator(byte)).filter(field => field.size > 0)
+}
+
+// Whether the match runs from the start of one field to the end of another, and those fields are
+// its name's.
 pub spec fn is_whole_name(found: Match, names: [Text], line: [u8]) -> Bool {
   0 <= found.index < names.size
     and 0 <= found.start < found.end <= line.size
-    and line[found.start..found.end] == names[found.index].bytes
+    and not is_separator(line[found.start])
+    and not is_separator(line[found.end - 1])
+    and fields_of(line[found.start..found.end]) == fields_of(names[found.index].bytes)
     and stands_alone(found, line)
 }
 
@@ -37,8 +45,8 @@ spec fn is_left_to_right(matches: [Match]) -> Bool {
   }
 }
 
-// The search finds the whole names and nothing else, in the order in which they end. multi_search
-// promises that but doesn't prove it, so names.tests tests it.
+// The search finds the whole names and nothing else, in the order in which they end. That isn't
+// proved, here or in multi_search, so names.tests tests it.
 pub spec fn Finder.is_exact_on(self, line: [u8]) -> Bool {
   matches = @whole_names(line)
   is_in_order_of_end(matches)
@@ -51,16 +59,24 @@ spec fn is_in_order_of_end(matches: [Match]) -> Bool {
   }
 }
 
-pub type Finder { pub readonly names: List<Text>, searcher: Searcher }
+// The name's fields, with one space between them. Two names are the same if this is.
+pub fn plain_name(name: Str) -> Text {
+  name.split_in(separators).filter(field => not field.is_empty()).join(" ")
+}
 
-// Returns none if a name is empty, or if the names are too large to search for.
+// `searcher` looks for the plain names, and `has_spaces` is whether any has several fields.
+pub type Finder { pub readonly names: List<Text>, searcher: Searcher, has_spaces: Bool }
+
+// Returns none if a name has no field, or if the names are too large to search for.
 pub fn Finder.new(names: [Text]) -> Finder? {
   claim if result is some(finder) { finder.names == names }
 
   // With `:longest`, a long name that's only part of a word would hide a shorter one that's whole,
   // as "IDD LOW" would hide "IDD" in "IDD LOWER".
-  needles = names.map(name => name.bytes)
-  Finder { names, searcher: try multi_search.compile(needles, :overlapping, ignore_case: false) }
+  plain_names = names.map(name => plain_name(name))
+  needles = plain_names.map(name => name.bytes)
+  searcher = try multi_search.compile(needles, :overlapping, ignore_case: false)
+  Finder { names, searcher, has_spaces: plain_names.any(name => name.has(' ')) }
 }
 
 // Returns, from left to right, each whole name that isn't inside a longer whole one.
@@ -91,15 +107,55 @@ pub fn Finder.find_all(self, line: [u8]) -> List<Match> {
 fn Finder.whole_names(self, line: [u8]) -> List<Match> {
   claim every found in result { stands_alone(found, line) }
 
+  // Respacing takes time, so it's only done where it could change what's found.
+  if not @has_spaces or is_single_spaced(line) { return @search(line, line, at => at) }
+
+  (spaced, origins) = respace(line)
+  @search(line, spaced, at => origins[at])
+}
+
+// Searches `text` in place of the line. `origin` says where in the line each of its bytes is from.
+inline fn Finder.search(self, line: [u8], text: [u8], origin: fn(Int) -> Int) -> List<Match> {
   var whole = List<Match>()
-  @searcher.each_end(line, (end, index) => {
+  @searcher.each_end(text, (end, index) => {
     invariant every each in whole { stands_alone(each, line) }
 
-    found = Match { start: end - @searcher.needle_size(index), end, index }
-    if is_whole(line, found.start, end) { whole.push(found) }
+    start = end - @searcher.needle_size(index)
+    found = Match { start: origin(start), end: origin(end - 1) + 1, index }
+    if is_whole(line, found.start, found.end) { whole.push(found) }
   })
 
   whole
+}
+
+const other_separators = ascii_set_where(byte => byte != ' ' and separators.has(byte))
+
+fn is_single_spaced(line: [u8]) -> Bool {
+  rest = line[line.skip(0, separators)..]
+  rest.find_in(other_separators) is none and not rest.contains("  ")
+}
+
+// Each byte, with a space for every separator. It's quicker to look that up than to test for one.
+const spaced_bytes: List<u8> =
+  List.filled_by(256, byte => if separators.has(u8(byte)) { ' ' } else { u8(byte) })
+
+// The line with one space in place of the separators after each field, and where in the line each
+// of those bytes is from.
+fn respace(line: [u8]) -> (List<u8>, List<Int>) {
+  var spaced = List.filled(line.size, u8(0)), origins = List.filled(line.size, 0)
+  var size: Size = 0, follows_field = false
+  for at, byte in line {
+    // A byte that isn't kept is written too, and then overwritten, which is quicker than a branch.
+    spaced[size] = spaced_bytes[byte]
+    origins[size] = at
+    is_in_field = spaced_bytes[byte] != ' '
+    size += if is_in_field or follows_field { 1 } else { 0 }
+    follows_field = is_in_field
+  }
+
+  spaced.truncate(size)
+  origins.truncate(size)
+  (spaced, origins)
 }
 
 // Whether that part of the line is made of whole fields.

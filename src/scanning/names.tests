@@ -20,26 +20,28 @@ test "any separator ends a name" {
   expect found_in("7{mark}SCAN{mark}3", ["SCAN"]) == ["SCAN"]
 }
 
+test "a name needs a field" { expect Finder.new(["SCAN", each("", " : ")]) is none }
+
 test "of names with spaces, the longest whole one wins" {
   names: List<Text> = ["IDD", "LOW", "IDD LOW"]
-  expect found_in("IDD LOW 3uA", names) == ["IDD LOW"]
+  expect found_in(each("IDD LOW 3uA", "IDD  LOW", " IDD:\tLOW,"), names) == ["IDD LOW"]
   expect found_in("IDD LOWER 3uA", names) == ["IDD"]
   expect found_in("LOW IDD", names) == ["LOW", "IDD"]
 }
 
 // Tries every span of the line. Its only separator is the space.
 fn found_slowly(line: Str, names: List<Text>) -> List<Text> {
-  padded = " {line} "
+  words = line.words().list()
   var spans = List<(Int, Int)>()
-  for start in 0..line.size {
-    for end in start + 1..=line.size {
-      if names.any(name => padded[start..end + 2] == " {name} ") { spans.push((start, end)) }
+  for start in 0..words.size {
+    for end in start + 1..=words.size {
+      if names.has(words[start..end].join(" ")) { spans.push((start, end)) }
     }
   }
 
   spans
     .filter(span => spans.count(other => other.0 <= span.0 and span.1 <= other.1) == 1)
-    .map(span => "{line[span.0..span.1]}")
+    .map(span => words[span.0..span.1].join(" "))
 }
 
 test "every short line agrees with a search of every span" {
@@ -67,15 +69,31 @@ test "no other byte ends a name" {
   }
 }
 
-// Tries every name at every place, in the order in which they would end.
+// Where each field starts and ends.
+fn field_spans(text: [u8]) -> List<(Int, Int)> {
+  var spans = List<(Int, Int)>(), start = 0
+  for end in 0..=text.size {
+    if text.get(end) is some(byte) and not is_listed_separator(byte) { continue }
+    if start < end { spans.push((start, end)) }
+    start = end + 1
+  }
+
+  spans
+}
+
+fn fields_in(text: [u8]) -> List<[u8]> { field_spans(text).map(((start, end)) => text[start..end]) }
+
+// Tries every name at every field, in the order in which they would end.
 fn whole_names_slowly(line: [u8], names: [Text]) -> List<Match> {
+  spans = field_spans(line)
+  fields = fields_in(line)
+  wanted = names.map(name => fields_in(name))
   var matches = List<Match>()
-  for end in 0..=line.size {
-    if line.get(end) is some(after) and not is_listed_separator(after) { continue }
-    for index, name in names {
-      start = end - name.size
-      if line.get(start - 1) is some(before) and not is_listed_separator(before) { continue }
-      if line[..end].ends_with(name) { matches.push(Match { start, end, index }) }
+  for last, (_, end) in spans {
+    for index, own in wanted {
+      if fields[..last + 1].ends_with(own) {
+        matches.push(Match { start: spans[last + 1 - own.size].0, end, index })
+      }
     }
   }
 
@@ -97,7 +115,9 @@ fn expect_slow_answers(finder: Finder, line: [u8]) {
 
 test "every short line agrees with a slow search, with any separator in it and in the names" {
   mark = each(" ", "\t", "\r", "\u{c}", ",", ";", ":", "=", "|", "\"")
-  names: List<Text> = ["A", "AA", "A_A", "A{mark}A", "A{mark}A{mark}A", "{mark}A", "A{mark}", mark]
+  spaced: List<Text> = ["A{mark}A", "A {mark}A{mark}A", "_ A"]
+  unspaced: List<Text> = ["A", "AA", "A_A", "{mark}_", "A_{mark}"]
+  names = unspaced + spaced[..each(0, 3)]
   finder = Finder.new(names) else panic("the names are valid")
 
   var lines: List<Text> = [""]
@@ -127,11 +147,17 @@ test "any names agree with a slow search" (
   has_many_names: Bool,
 ) {
   var names: List<Text> = ["A"]
-  for spelling in spellings { names.push_unique(spell(spelling)) }
 
   // multi_search builds other tables for more than 64 names.
   if has_many_names {
-    for size in 1..=70 { names.push_unique("B".repeat(size)) }
+    for size in 1..=70 { names.push("B".repeat(size)) }
+  }
+
+  // A test list is refused if a name has no field, or the same fields as another.
+  for spelling in spellings {
+    name = spell(spelling)
+    fields = fields_in(name)
+    if fields.size > 0 and names.all(other => fields_in(other) != fields) { names.push(name) }
   }
 
   line = parts.map(((pick, piece)) => "{names[Int(pick) % names.size]}{piece.text}").join("")

@@ -4,6 +4,7 @@ pub module
 import csv
 import model { Bin, Test }
 import ./lines { is_reserved }
+import ./names { plain_name }
 
 pub data BadTestList { line: Size, message: Text }
 
@@ -18,9 +19,9 @@ pub fn parse(text: Str) -> List<Test> fails BadTestList {
 
 spec fn has_clear_names(tests: [Test]) -> Bool {
   every at, test in tests {
-    test.name != ""
-      and not is_reserved(test.name)
-      and every earlier in tests[..at] { earlier.name != test.name }
+    plain_name(test.name) != ""
+      and not is_reserved(plain_name(test.name))
+      and every earlier in tests[..at] { plain_name(earlier.name) != plain_name(test.name) }
   }
 }
 
@@ -32,9 +33,10 @@ fn read_rows(text: Str) -> List<Test> {
   name_column = find_column("test", headings, rows.line)
   bin_column = find_column("bin", headings, rows.line)
 
-  var tests = List<Test>(), seen = Set<Text>()
+  // `seen` has each name as it was listed, under its plain name.
+  var tests = List<Test>(), seen = Map<Text, Text>()
   while rows.next() {
-    invariant has_clear_names(tests) and every test in tests { seen.has(test.name) }
+    invariant has_clear_names(tests) and every test in tests { seen.has(plain_name(test.name)) }
 
     if rows.row.size != headings.size {
       fail BadTestList {
@@ -53,7 +55,7 @@ fn read_rows(text: Str) -> List<Test> {
       message: "the bin isn't a whole number of 0 or more",
     }
 
-    seen.add(name)
+    seen[plain_name(name)] = name
     tests.push(Test { name, fail_bin })
   }
 
@@ -69,16 +71,19 @@ fn find_column(name: Str, headings: [Text], line: Size) -> Size {
     else fail BadTestList { line, message: "expected a header with the columns test and bin" }
 }
 
-fn problem_with_name(name: Str, seen: Set<Text>) -> Text? {
+fn problem_with_name(name: Str, seen: Map<Text, Text>) -> Text? {
   if name.is_empty() { return "the test has no name" }
   if name.has('\n') { return "the test's name has a line break" }
-  if is_reserved(name) {
-    return "{name} is a keyword in datalogs, so it can't name a test"
+
+  plain = plain_name(name)
+  if plain.is_empty() { return "the test's name has no field" }
+  if is_reserved(plain) {
+    return "{plain} is a keyword in datalogs, so it can't name a test"
   }
 
   // A log wouldn't say which of the two had failed.
-  if seen.has(name) { return "{name} is listed twice" }
-  none
+  earlier = try seen.get(plain)
+  if earlier == name { "{name} is listed twice" } else { "{name} has the same fields as {earlier}" }
 }
 
 fn parse_bin(cell: Str) -> Bin? { Bin.of(try cell.trim().to_int()) }
