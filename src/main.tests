@@ -1234,3 +1234,15 @@ test "a line names a test by its fields, whatever separators the list and the lo
     else => expect outcome is :flawed(:many_tests, _, _)
   }
 }
+
+const has_nul = "the line has a NUL byte (if the log is in UTF-16, convert it to UTF-8)"
+
+test "a log that goes on in UTF-16 is refused" with scenarios {
+  good = "DIE 0 0\nCONT PASS\nVDD_LEAK PASS\nBIN 1\n"
+  appended = "DIE 1 0\nCONT FAIL\nBIN 1\n".bytes.flat_map(byte => [byte, 0])
+  log = concat([good, each("", "Tester \u{0}\u{0}\u{0}\n"), appended])
+  options = each("", "--map", "--ignore Tester")
+  with_tool(() => {
+    expect run_on(two_tests, options, log) == refusal("a.log:5: {has_nul}")
+  })
+}
