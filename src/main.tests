@@ -1246,3 +1246,30 @@ test "a log that goes on in UTF-16 is refused" with scenarios {
     expect run_on(two_tests, options, log) == refusal("a.log:5: {has_nul}")
   })
 }
+
+// Each character takes `width` bytes, of which the one at `place` is its ASCII code.
+table Encoding | width: Size | place: Size {
+  utf16_little | 2           | 0
+  utf16_big    | 2           | 1
+  utf32_little | 4           | 0
+  utf32_big    | 4           | 3
+}
+
+fn Encoding.encode(self, text: Str) -> List<u8> {
+  text.bytes.flat_map(byte => List.filled_by(@width, at => if at == @place { byte } else { 0 }))
+}
+
+test "a log is refused wherever any line of it is in a wide encoding, even if that's ignored" (
+  line: RawLine,
+  encoding: Encoding,
+  place: u8,
+  is_ignored: Bool,
+) with scenarios {
+  var lines = "Tester 4\nDIE 0 0\nCONT PASS\nBIN 1\nDone".lines().map(text => copy text.bytes)
+  at = Int(place) % (lines.size + 1)
+  lines.insert(at, concat([if is_ignored { "note " } else { "" }, encoding.encode(line.text)]))
+  with_tool(() => {
+    expect run_on(two_tests, "--ignore note", lines.join("\n"))
+      == refusal("a.log:{at + 1}: {has_nul}")
+  })
+}

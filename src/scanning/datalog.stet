@@ -71,6 +71,12 @@ pub fn Scanner.add_line(edit self, bytes: [u8]) fails BadLog {
   claim @log.location.log == old @log.location.log
     and @log.location.line == old @log.location.line + 1
 
+  // The harm to rule out: text in UTF-16 or UTF-32 is passed over, and its dies with it. It has a
+  // NUL byte in every ASCII character.
+  claim if succeeds {
+    every byte in bytes { byte != 0 }
+  }
+
   // A line that's skipped only counts in the line numbers.
   spec is_skipped = (old @ignored).any(prefix => prefix.matches(without_mark(bytes)))
     and (old @vocabulary).may_skip(without_mark(bytes), is_in_record(old @entries))
