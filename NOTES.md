@@ -27,6 +27,7 @@ None.
 11. With `--hold-bin N`, every row of the map has a number in `bin`. A held die's is its standing
     record's logged bin, or N if there's none or it's the pass bin.
 12. `--hold-bin` changes no cell of the map but the `bin` of a held die.
+13. A log with a NUL byte anywhere in it is refused, whatever is ignored.
 
 ## Other rules
 - Lot and wafer ids are compared as text, so wafers `7` and `07` differ. Coordinates and bins are

@@ -153,6 +153,10 @@ A malformed `LOT`, `WAFER`, `DIE` or `BIN` line, a `FAIL` or `BIN` outside a rec
 no dies stops the audit. So does a line inside a record that ends with a `DIE` line, as
 `200 VDD_LEDIE 3 4` does, since the log may have broken off there and gone on with another die.
 
+A NUL byte anywhere in a log stops the audit too, even on a line that `--ignore` matches. It usually
+means that some or all of the log is in UTF-16, which has to be converted to UTF-8 first. **Other
+foreign text may still be passed over,** along with any dies in it, if it's joined to a good log.
+
 ### Skipping harmless lines
 Nothing in a log tells the harmless `failing pins: IO3` from `Failing test: NEW_T`. So if a note
 makes dies unchecked, a header or a footer stops the audit, or `WAFER START` is taken for a wafer,
@@ -176,6 +180,7 @@ its first fields, in order and in full, case included. The separators don't matt
 
 A line that matches is skipped. It makes no die unchecked, doesn't stop the audit and names no lot
 or wafer, but it still counts in line numbers. These are read as usual, even if they match:
+- A line with a NUL byte.
 - A well-formed `DIE` or `BIN` line.
 - Inside a record, a line that names a listed test, has `LOT`, `WAFER`, `DIE` or `BIN` as its first
   field, or ends with a `DIE` line.
@@ -225,6 +230,8 @@ separates them, which is only tested.
 - Inside a record, a line that names a listed test or has the letters `fail` is only passed over if
   it says PASS.
 - The field `Pass/Fail` never counts as a mention of a failure.
+
+**NUL bytes.** A line that has one always stops the audit, whatever is ignored.
 
 **`--ignore`.**
 - A line is skipped exactly when it matches and isn't one of the exceptions under "Skipping harmless

@@ -80,11 +80,14 @@ pub fn Scanner.add_line(edit self, bytes: [u8]) fails BadLog {
   // A line that's skipped only counts in the line numbers.
   spec is_skipped = (old @ignored).any(prefix => prefix.matches(without_mark(bytes)))
     and (old @vocabulary).may_skip(without_mark(bytes), is_in_record(old @entries))
-  claim if is_skipped { succeeds and @entries == old @entries }
+  claim if is_skipped and not bytes.has(0) { succeeds and @entries == old @entries }
 
-  // Any other is refused only if it's malformed, needs a record and has none, or joins two records.
+  // Any other is refused only if it has a NUL byte, is malformed, needs a record and has none, or
+  // joins two records.
   claim if not is_skipped and @vocabulary.classify(without_mark(bytes)) returns line {
-    if needs_record(line) and not is_in_record(old @entries) {
+    if bytes.has(0) {
+      fails
+    } else if needs_record(line) and not is_in_record(old @entries) {
       fails
     } else if is_in_record(old @entries) and @vocabulary.hides_die_line(without_mark(bytes)) {
       fails
@@ -107,6 +110,13 @@ pub fn Scanner.add_line(edit self, bytes: [u8]) fails BadLog {
   claim if is_in_record(old @entries) and @vocabulary.hides_die_line(without_mark(bytes)) { fails }
 
   @log.location.line += 1
+  if bytes.has(0) {
+    fail BadLog {
+      line: @log.location.line,
+      message: "the line has a NUL byte (if the log is in UTF-16, convert it to UTF-8)",
+    }
+  }
+
   if @ignored.any(prefix => prefix.matches(without_mark(bytes)))
       and @vocabulary.may_skip(without_mark(bytes), @log.open is not none) {
     return
