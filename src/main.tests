@@ -1273,3 +1273,23 @@ test "a log is refused wherever any line of it is in a wide encoding, even if th
       == refusal("a.log:{at + 1}: {has_nul}")
   })
 }
+
+test "a lone carriage return ends a line, and counts in line numbers" with scenarios {
+  log = "WAFER 1\r\nDIE 0 0\r\r\nCONT PASS\ntesting VDD_LEAK\rNEW_T FAIL\nBIN 4\n"
+    + "loading\rWAFER 2\n\rDIE 0 0\rCONT FAIL\rBIN 1\r"
+  stdout = """
+    Misbinned
+    Lot  Wafer  X  Y  Logged bin  Correct bin  Deciding test  Where
+    -    2      0  0  1           9            CONT           a.log:10
+
+    Unchecked
+    Lot  Wafer  X  Y  Reason                              Where
+    -    1      0  0  the test has neither PASS nor FAIL  a.log:4
+
+    2 dies: 0 correct, 1 misbinned, 0 duplicate, 1 unchecked
+
+    """
+  with_tool(() => {
+    expect run_on(two_tests, "", log) == CommandResult { exit_code: 1, stdout }
+  })
+}
