@@ -1293,3 +1293,31 @@ test "a lone carriage return ends a line, and counts in line numbers" with scena
     expect run_on(two_tests, "", log) == CommandResult { exit_code: 1, stdout }
   })
 }
+
+table LineEnd | text: Str {
+  lf          | "\n"
+  crlf        | "\r\n"
+  cr          | "\r"
+  cr_crlf     | "\r\r\n"
+}
+
+test "a log gives the same answer whichever line ends it has, or any mix of them" (
+  drawn: MapLog,
+  blanks: List<u8>,
+  mix: List<LineEnd>,
+  is_map: Bool,
+) with scenarios {
+  var lines = drawn.lines().map(line => line.fields().join(" "))
+  for place in blanks { lines.insert(Int(place) % (lines.size + 1), "") }
+
+  // A blank line has a space here, or a CR before it and an LF after it would make one line end.
+  var mixed = ""
+  for at, line in lines { mixed.add("{line} {(mix.get(at) else LineEnd.cr).text}") }
+
+  options = if is_map { "--map --retests" } else { "" }
+  with_tool(() => {
+    expected = audit_log(options, lines.join("\n"))
+    for end in LineEnd.all { expect audit_log(options, lines.join(end.text)) == expected }
+    expect audit_log(options, mixed) == expected
+  })
+}
