@@ -28,6 +28,7 @@ None.
     record's logged bin, or N if there's none or it's the pass bin.
 12. `--hold-bin` changes no cell of the map but the `bin` of a held die.
 13. A log with a NUL byte anywhere in it is refused, whatever is ignored.
+14. A log gives the same answer with LF, CRLF or CR line ends.
 
 ## Other rules
 - Lot and wafer ids are compared as text, so wafers `7` and `07` differ. Coordinates and bins are
@@ -45,6 +46,7 @@ None.
 - A listed name may be `Pass/Fail`, or have that field in it, and still matches as any name does.
 - Outside a record, a line such as `Failed dies: 3` is ignored. Only the result FAIL stops the
   audit.
+- In a listed name or a TEXT of `--ignore`, a carriage return separates fields.
 - `--ignore` takes the next argument as its TEXT, even one that begins with a dash. A byte-order
   mark at the start of a TEXT is dropped, as it is at the start of a line.
 - A record with no BIN line lasts until the next LOT, WAFER or DIE line, so `--ignore` treats a

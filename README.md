@@ -133,6 +133,9 @@ A log is text, with the lines below. A tester that writes another format needs a
 | `210 VDD_LEAK_HI 14.2 uA FAIL` | A result: any line with a test's name and `PASS` or `FAIL`, in any order. `Pass`, `pass`, `Fail` and `fail` work too. |
 | `BIN 4` | The soft bin that the tester assigned. Ends the record, so the die's results have to come before it. |
 
+A line ends with a line feed or a carriage return, and either counts in line numbers. But any run of
+carriage returns just before a line feed makes one line end with it.
+
 Other lines are ignored. Fields are separated by spaces, tabs, form feeds or any of `, ; : = | "`. A
 form feed doesn't begin a new line. A test's name matches only whole fields, case included. It may
 span several, as `IDD LOW` does, and then wins over any shorter name inside it. It matches wherever
@@ -287,6 +290,7 @@ Splitting a name into its fields is only tested.
 - That the search finds just the names that are there, however they're spaced. That covers both the
   search library and the code that calls it. It's compared with a slow search, with every separator.
 - Reading the test list, including its order, its bins and the names that are reserved.
+- Splitting a log into lines, and so that LF, CRLF and CR line ends give the same answer.
 - Reading the options, and splitting each `--ignore` TEXT into fields.
 - Handing the options and each log's lines and name to the proved code, and handing the records on
   to the report or the map. That includes keeping the logs in order, which decides the record that

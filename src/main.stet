@@ -9,6 +9,7 @@ import binning/map_csv
 import binning/report
 import scanning/datalog
 import scanning/ignore { Prefix }
+import scanning/line_ends { Splitter }
 import scanning/test_list
 
 // Lists the dies whose logged soft bin isn't the bin of their earliest failing test.
@@ -56,6 +57,19 @@ fn read_program(options: Options) -> Program {
   Program { tests, pass_bin: options.pass_bin }
 }
 
+// `io.Reader.each_line` wouldn't end a line at a lone carriage return.
+fn each_line<E>(log: cli.FileOrDash, handle: fn([u8]) fails E) {
+  var input = io.reader_or_stdin(log.path()), splitter = Splitter.new()
+  mark = "\u{feff}"
+  if input.fill(mark.size) > 0 and input.buffered().starts_with(mark) { input.skip(mark.size) }
+  while input.fill(1) > 0 {
+    splitter.add(input.buffered(), handle)
+    input.skip(input.buffered().size)
+  }
+
+  splitter.finish(handle)
+}
+
 fn read_records(options: Options, program: Program) -> List<Record> {
   // Every log is ended, so that no record is left open, and no refusal is passed over.
   claim if succeeds {
@@ -70,7 +84,7 @@ fn read_records(options: Options, program: Program) -> List<Record> {
 
   for log in options.logs {
     {
-      io.reader_or_stdin(log.path()).each_line(line => scanner.add_line(line))
+      each_line(log, line => scanner.add_line(line))
       scanner.end_log()
     } catch datalog.BadLog(e) {
       fail bad_input(log.text(), e.line, e.message)

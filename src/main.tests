@@ -1321,3 +1321,11 @@ test "a log gives the same answer whichever line ends it has, or any mix of them
     expect audit_log(options, mixed) == expected
   })
 }
+
+test "a log's own byte-order mark may be followed by that of a log that was joined to it"
+    with scenarios {
+  with_tool(() => {
+    expect run_on(two_tests, "--map", "\u{feff}\u{feff}LOT A\rDIE 0 0\rCONT FAIL\rBIN 9")
+      == printed_map(0, "A,,0,0,1,9,9,keep,CONT,a.log:2")
+  })
+}

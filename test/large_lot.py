@@ -38,7 +38,7 @@ for wafer in range(1, WAFERS + 1):
         lines += [f"  {i} {names[i]} 1.25 uA {'FAIL' if i in failed else 'PASS'}" for i in run]
         lines.append(f"BIN {logged}")
 
-    with open(path, "w") as log:
+    with open(path, "w", newline=["\n", "\r\n", "\r"][wafer % 3]) as log:
         log.write("\n".join(lines) + "\n")
     logs.append(path)
 
