@@ -1329,3 +1329,30 @@ test "a log's own byte-order mark may be followed by that of a log that was join
       == printed_map(0, "A,,0,0,1,9,9,keep,CONT,a.log:2")
   })
 }
+
+test "a second test list is refused" with scenarios {
+  with_tool(() => {
+    write_file("u.csv", "test,bin\nCONT,9\n")
+    expect run_on(two_tests, "--tests u.csv --map", "DIE 0 0\nCONT PASS\nBIN 1\n")
+      == refusal("--tests was given twice (see --help)")
+  })
+}
+
+test "no option but --ignore can be given twice, even with the same value" with scenarios {
+  options = "--pass-bin 1 --map --retests --hold-bin 99 --ignore A --ignore A"
+  (name, value) = each(
+    ("--tests", " t.csv"),
+    ("--pass-bin", " 1"),
+    ("--pass-bin", "=0"),
+    ("--hold-bin", " 99"),
+    ("--hold-bin", "=98"),
+    ("--map", ""),
+    ("--retests", ""),
+  )
+  log = "DIE 0 0\nCONT FAIL\nBIN 9\n"
+  with_tool(() => {
+    expect run_on(two_tests, options, log) == printed_map(0, ",,0,0,1,9,9,keep,CONT,a.log:1")
+    expect run_on(two_tests, "{options} {name}{value}", log)
+      == refusal("{name} was given twice (see --help)")
+  })
+}
