@@ -46,6 +46,7 @@ None.
 - A listed name may be `Pass/Fail`, or have that field in it, and still matches as any name does.
 - Outside a record, a line such as `Failed dies: 3` is ignored. Only the result FAIL stops the
   audit.
+- A repeated `--map` or `--retests` is accepted, and counts once.
 - In a listed name or a TEXT of `--ignore`, a carriage return separates fields.
 - `--ignore` takes the next argument as its TEXT, even one that begins with a dash. A byte-order
   mark at the start of a TEXT is dropped, as it is at the start of a line.

@@ -24,7 +24,8 @@ Build it with `stet build`, which writes tmp/main, and try it on the sample:
 
 Name as many logs as you like, or `-` for standard input. The pass bin is 1, unless you give
 `--pass-bin N`. The exit code is 0 if every die is correct, 1 if any is listed, 2 for bad input
-and 3 if the report couldn't be written.
+and 3 if the report couldn't be written. Giving `--tests`, `--pass-bin` or `--hold-bin` twice is bad
+input, even with the same value.
 
 Two records are of the same die if they have the same lot, wafer and coordinates, whichever logs
 they're in. So a deliberate retest is listed as a **duplicate**, as is every die of a log that's
@@ -291,7 +292,7 @@ Splitting a name into its fields is only tested.
   search library and the code that calls it. It's compared with a slow search, with every separator.
 - Reading the test list, including its order, its bins and the names that are reserved.
 - Splitting a log into lines, and so that LF, CRLF and CR line ends give the same answer.
-- Reading the options, and splitting each `--ignore` TEXT into fields.
+- Reading the options, refusing a repeated one, and splitting each `--ignore` TEXT into fields.
 - Handing the options and each log's lines and name to the proved code, and handing the records on
   to the report or the map. That includes keeping the logs in order, which decides the record that
   stands with `--retests`.

@@ -192,7 +192,7 @@ fn report_error(exit_code: u8, message: Str) -> u8 {
 }
 
 fn main() -> u8 {
-  options = cli.read<Options>("binaudit") catch e { return cli.report(e) }
+  options = cli.read<Options>("binaudit", reject_repeats: true) catch e { return cli.report(e) }
   run(options) catch e {
     match e {
       BadInput(bad) => report_error(exit_bad_input, bad.message)

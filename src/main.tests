@@ -1338,16 +1338,14 @@ test "a second test list is refused" with scenarios {
   })
 }
 
-test "no option but --ignore can be given twice, even with the same value" with scenarios {
-  options = "--pass-bin 1 --map --retests --hold-bin 99 --ignore A --ignore A"
+test "only --ignore and the flags can be given twice, even with the same value" with scenarios {
+  options = "--pass-bin 1 --hold-bin 99 --map --map --retests --retests --ignore A --ignore A"
   (name, value) = each(
     ("--tests", " t.csv"),
     ("--pass-bin", " 1"),
     ("--pass-bin", "=0"),
     ("--hold-bin", " 99"),
     ("--hold-bin", "=98"),
-    ("--map", ""),
-    ("--retests", ""),
   )
   log = "DIE 0 0\nCONT FAIL\nBIN 9\n"
   with_tool(() => {
