@@ -216,10 +216,8 @@ A *flaw* is what makes a die unchecked.
 
 **Names.** A name only matches with a separator or an end of the line on each side. The other rules
 for names and lines assume that the search finds just the names whose fields come in a row, whatever
-separates them, which is only tested.
-- The longest name wins: no match is inside a longer name on that line, and a name is only passed
-  over if it's inside a match.
-- A match has exactly its name's fields.
+separates them, which is only tested. Given that, the longest name wins: no match is inside a longer
+name on that line, and a name is only passed over if it's inside a match.
 
 **Lines.** These are for lines that `--ignore` doesn't skip. The *keywords* are `LOT`, `WAFER`,
 `DIE` and `BIN`.
@@ -291,7 +289,7 @@ Splitting a name into its fields is only tested.
 - That the search finds just the names that are there, however they're spaced. That covers both the
   search library and the code that calls it. It's compared with a slow search, with every separator.
 - Reading the test list, including its order, its bins and the names that are reserved.
-- Splitting a log into lines, and so that LF, CRLF and CR line ends give the same answer.
+- Splitting a log into lines, including that LF, CRLF and CR line ends give the same answer.
 - Reading the options, refusing a repeated one, and splitting each `--ignore` TEXT into fields.
 - Handing the options and each log's lines and name to the proved code, and handing the records on
   to the report or the map. That includes keeping the logs in order, which decides the record that

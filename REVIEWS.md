@@ -56,7 +56,7 @@ less, and under 1 GB. With 200 `--ignore` options, the million dies took 6 secon
 
 In the logs below, `/` stands for a line break. The pass bin is 1.
 
-### Bugs
+### Bugs, all since fixed
 1. **A listed name of several fields loses to a shorter one if the log spaces it differently.** List
    `IDD,3` and then `IDD LOW,6`. Take `DIE 0 0 / IDD PASS / IDD  LOW FAIL / BIN 3`, with two spaces
    or a tab before `LOW`, as in a log with padded columns. README.md says that a name matches whole
@@ -112,7 +112,7 @@ In the logs below, `/` stands for a line feed, and `<CR>` for a carriage return 
 a case gives its own list, the list is `CONT,9` and `VDD_LEAK,4`, and `…` stands for a pass of both.
 The pass bin is 1.
 
-### Bugs
+### Bugs, all since fixed
 1. **A lone carriage return puts one test's failure down to another.** Take `DIE 0 0 / CONT PASS /
    testing VDD_LEAK<CR>NEW_T FAIL / BIN 4`, as captured from a console that overwrites a progress
    line. The die is unchecked. README.md doesn't list a carriage return among the separators, so
