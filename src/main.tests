@@ -1,16 +1,34 @@
 // These tests run the real main on a simulated machine.
 import server/scenarios { CommandResult, run_command, start_command, write_file }
 
-fn with_tool(scene: fn()) {
+const usual_list = "test,bin\nCONT,9\nVDD_LEAK,4\nVDD_LEAK_HI,5\n"
+
+// A pass of each test in the usual list.
+const all_pass = "CONT PASS\nVDD_LEAK PASS\nVDD_LEAK_HI PASS\n"
+
+// Plays the scene on a machine that has the list in tests.csv, and one correct die in good.log.
+fn with_tool(list: Str = usual_list, scene: fn()) {
   scenarios.run(
     main,
     autostart: false,
-    files: [
-      ("tests.csv", "test,bin\nCONT,9\nVDD_LEAK,4\nVDD_LEAK_HI,5\n"),
-      ("good.log", "WAFER 1\r\nDIE 0 0\r\nCONT PASS\r\nBIN 1\r\n"),
-    ],
+    files: [("tests.csv", list), ("good.log", "WAFER 1\r\nDIE 0 0\r\nCONT PASS\r\nBIN 1\r\n")],
     scene,
   )
+}
+
+// Saves the log as a.log, and runs the tool on it with tests.csv.
+fn run_on(options: Str, log: [u8]) -> CommandResult {
+  write_file("a.log", log)
+  run_command("--tests tests.csv {options} a.log")
+}
+
+fn refusal(message: Str) -> CommandResult {
+  CommandResult { exit_code: 2, stderr: "binaudit: {message}\n" }
+}
+
+fn printed_map(exit_code: u8, rows: Str) -> CommandResult {
+  header = "lot,wafer,x,y,records,logged_bin,bin,action,reason,where"
+  CommandResult { exit_code, stdout: "{header}\n{rows}\n" }
 }
 
 test "a clean audit exits with 0" with scenarios {
@@ -66,17 +84,9 @@ test "a header that names the test WAFER ID doesn't change the wafer" with scena
     2 dies: 1 correct, 1 misbinned, 0 duplicate, 0 unchecked
 
     """
-  with_tool(() => {
-    write_file("ids.csv", "test,bin\nWAFER ID,3\n")
-    expect run_command("--tests ids.csv -", input: log) == CommandResult { exit_code: 1, stdout }
+  with_tool(list: "test,bin\nWAFER ID,3\n", () => {
+    expect run_command("--tests tests.csv -", input: log) == CommandResult { exit_code: 1, stdout }
   })
-}
-
-// Audits w.log against CONT_OPEN, VDD_LEAK and VDD_LEAK_HI, whose bins are 9, 4 and 5.
-fn audit_log(options: Str, log: [u8]) -> CommandResult {
-  write_file("t.csv", "test,bin\nCONT_OPEN,9\nVDD_LEAK,4\nVDD_LEAK_HI,5\n")
-  write_file("w.log", log)
-  run_command("--tests t.csv {options} w.log")
 }
 
 test "a Pass/Fail heading doesn't make a die unchecked, or hide a failure" with scenarios {
@@ -88,18 +98,18 @@ test "a Pass/Fail heading doesn't make a die unchecked, or hide a failure" with 
   stdout = """
     Misbinned
     Lot  Wafer  X  Y  Logged bin  Correct bin  Deciding test  Where
-    -    -      1  0  4           5            VDD_LEAK_HI    w.log:5
+    -    -      1  0  4           5            VDD_LEAK_HI    a.log:5
 
     Unchecked
     Lot  Wafer  X  Y  Reason                                                     Where
-    -    -      3  0  the line mentions a failure, but its result can't be read  w.log:14
-    -    -      4  0  the line mentions a failure, but its result can't be read  w.log:18
+    -    -      3  0  the line mentions a failure, but its result can't be read  a.log:14
+    -    -      4  0  the line mentions a failure, but its result can't be read  a.log:18
 
     5 dies: 2 correct, 1 misbinned, 0 duplicate, 2 unchecked
 
     """
   with_tool(() => {
-    expect audit_log("", log) == CommandResult { exit_code: 1, stdout }
+    expect run_on("", log) == CommandResult { exit_code: 1, stdout }
   })
 }
 
@@ -108,13 +118,13 @@ test "a form feed doesn't hide a WAFER line, or begin a new line" with scenarios
   stdout = """
     Misbinned
     Lot  Wafer  X  Y  Logged bin  Correct bin  Deciding test  Where
-    -    2      0  0  1           4            VDD_LEAK       w.log:5
+    -    2      0  0  1           4            VDD_LEAK       a.log:5
 
     2 dies: 1 correct, 1 misbinned, 0 duplicate, 0 unchecked
 
     """
   with_tool(() => {
-    expect audit_log("", log) == CommandResult { exit_code: 1, stdout }
+    expect run_on("", log) == CommandResult { exit_code: 1, stdout }
   })
 }
 
@@ -123,10 +133,6 @@ test "the pass bin can be chosen" with scenarios {
     expect run_command("--tests tests.csv --pass-bin 0 -", input: "DIE 0 0\nBIN 0").exit_code == 0
     expect run_command("--tests tests.csv --pass-bin 0 good.log").exit_code == 1
   })
-}
-
-fn refusal(message: Str) -> CommandResult {
-  CommandResult { exit_code: 2, stderr: "binaudit: {message}\n" }
 }
 
 test "bad input exits with 2, says where it is and prints no report" with scenarios {
@@ -144,27 +150,27 @@ test "bad input exits with 2, says where it is and prints no report" with scenar
 }
 
 test "--ignore skips a note that begins with its fields, in full and in that case" with scenarios {
-  log = "DIE 0 0\nCONT_OPEN FAIL\n  failing  pins: IO3\nBIN 4\n"
-    + "DIE 1 0\nCONT_OPEN PASS\nFailures: 0\nBIN 1\n"
+  log = "DIE 0 0\nCONT FAIL\n  failing  pins: IO3\nBIN 4\n"
+    + "DIE 1 0\nCONT PASS\nFailures: 0\nBIN 1\n"
     + "DIE 2 0\nfailing pins2\nBIN 1\n"
     + "DIE 3 0\nno failing pins\nBIN 1\n"
     + "DIE 4 0\nFailing pins: IO3\nBIN 1\n"
   stdout = """
     Misbinned
     Lot  Wafer  X  Y  Logged bin  Correct bin  Deciding test  Where
-    -    -      0  0  4           9            CONT_OPEN      w.log:1
+    -    -      0  0  4           9            CONT           a.log:1
 
     Unchecked
     Lot  Wafer  X  Y  Reason                                                     Where
-    -    -      2  0  the line mentions a failure, but its result can't be read  w.log:10
-    -    -      3  0  the line mentions a failure, but its result can't be read  w.log:13
-    -    -      4  0  the line mentions a failure, but its result can't be read  w.log:16
+    -    -      2  0  the line mentions a failure, but its result can't be read  a.log:10
+    -    -      3  0  the line mentions a failure, but its result can't be read  a.log:13
+    -    -      4  0  the line mentions a failure, but its result can't be read  a.log:16
 
     5 dies: 1 correct, 1 misbinned, 0 duplicate, 3 unchecked
 
     """
   with_tool(() => {
-    expect audit_log("--ignore 'failing pins' --ignore Failures", log)
+    expect run_on("--ignore 'failing pins' --ignore Failures", log)
       == CommandResult { exit_code: 1, stdout }
   })
 }
@@ -175,13 +181,13 @@ test "--ignore skips headers, footers and tallies" with scenarios {
   stdout = """
     Misbinned
     Lot  Wafer  X  Y  Logged bin  Correct bin  Deciding test  Where
-    -    -      0  0  1           4            VDD_LEAK       w.log:2
+    -    -      0  0  1           4            VDD_LEAK       a.log:2
 
     2 dies: 1 correct, 1 misbinned, 0 duplicate, 0 unchecked
 
     """
   with_tool(() => {
-    expect audit_log("--ignore 'Stop on fail' --ignore Pass: --ignore Total --ignore BIN", log)
+    expect run_on("--ignore 'Stop on fail' --ignore Pass: --ignore Total --ignore BIN", log)
       == CommandResult { exit_code: 1, stdout }
   })
 }
@@ -192,52 +198,52 @@ test "a line that --ignore skips names no wafer" with scenarios {
   stdout = """
     Misbinned
     Lot  Wafer  X  Y  Logged bin  Correct bin  Deciding test  Where
-    A1   2      0  0  1           4            VDD_LEAK       w.log:9
+    A1   2      0  0  1           4            VDD_LEAK       a.log:9
 
     2 dies: 1 correct, 1 misbinned, 0 duplicate, 0 unchecked
 
     """
   with_tool(() => {
-    expect audit_log("--ignore 'WAFER START'", log) == CommandResult { exit_code: 1, stdout }
+    expect run_on("--ignore 'WAFER START'", log) == CommandResult { exit_code: 1, stdout }
   })
 }
 
 test "--ignore can't hide a die, its bin or a listed test" with scenarios {
   log = "DIE 0 0\n210 VDD_LEAK_HI 14.2 FAIL\nBIN 1\nDIE 1 0\n210 VDD_LEAK_HI 14.\nBIN 1\n"
-    + "DIE 2 0\n210 NEW_T FAIL\nBIN 1\nDIE 3 0\nCONT_OPEN PASS\n"
+    + "DIE 2 0\n210 NEW_T FAIL\nBIN 1\nDIE 3 0\nCONT PASS\n"
   stdout = """
     Misbinned
     Lot  Wafer  X  Y  Logged bin  Correct bin  Deciding test  Where
-    -    -      0  0  1           5            VDD_LEAK_HI    w.log:1
+    -    -      0  0  1           5            VDD_LEAK_HI    a.log:1
 
     Unchecked
     Lot  Wafer  X  Y  Reason                              Where
-    -    -      1  0  the test has neither PASS nor FAIL  w.log:5
-    -    -      3  0  the record has no BIN line          w.log:10
+    -    -      1  0  the test has neither PASS nor FAIL  a.log:5
+    -    -      3  0  the record has no BIN line          a.log:10
 
     4 dies: 1 correct, 1 misbinned, 0 duplicate, 2 unchecked
 
     """
   with_tool(() => {
-    expect audit_log("--ignore 210 --ignore DIE --ignore BIN", log)
+    expect run_on("--ignore 210 --ignore DIE --ignore BIN", log)
       == CommandResult { exit_code: 1, stdout }
   })
 }
 
 test "--ignore can't hide that two records ran together" with scenarios {
-  log = "DIE 0 0\nCONT_OPEN FAIL\nfailing pins: IODIE 1 0\nCONT_OPEN PASS\nBIN 9\n"
+  log = "DIE 0 0\nCONT FAIL\nfailing pins: IODIE 1 0\nCONT PASS\nBIN 9\n"
   with_tool(() => {
-    expect audit_log("--ignore 'failing pins'", log)
-      == refusal("w.log:3: the line ends with a DIE line, so two records may have run together")
+    expect run_on("--ignore 'failing pins'", log)
+      == refusal("a.log:3: the line ends with a DIE line, so two records may have run together")
   })
 }
 
 test "the error for a FAIL outside a record mentions --ignore, and so does the help"
     with scenarios {
-  message = "w.log:4: FAIL outside a die's record, which runs from DIE to BIN "
+  message = "a.log:4: FAIL outside a die's record, which runs from DIE to BIN "
     + "(if the line is harmless, skip it with --ignore)"
   with_tool(() => {
-    expect audit_log("", "DIE 0 0\nVDD_LEAK PASS\nBIN 1\nPass: 1 Fail: 0\n") == refusal(message)
+    expect run_on("", "DIE 0 0\nVDD_LEAK PASS\nBIN 1\nPass: 1 Fail: 0\n") == refusal(message)
     expect run_command("--help").stdout.contains("--ignore TEXT")
   })
 }
@@ -245,14 +251,14 @@ test "the error for a FAIL outside a record mentions --ignore, and so does the h
 test "a TEXT with no field is bad input" with scenarios {
   options = each("--ignore ' : '", "--ignore ''", "--ignore Total --ignore=,")
   with_tool(() => {
-    expect audit_log(options, "DIE 0 0\nBIN 1\n")
+    expect run_on(options, "DIE 0 0\nBIN 1\n")
       == refusal("--ignore: TEXT has to have at least one field (see --help)")
   })
 }
 
 test "a TEXT may begin with a dash, and a line with a byte-order mark" with scenarios {
   with_tool(() => {
-    expect audit_log("--ignore '-- FAIL LOG'", "\u{feff}-- FAIL LOG --\nDIE 0 0\nBIN 1\n")
+    expect run_on("--ignore '-- FAIL LOG'", "\u{feff}-- FAIL LOG --\nDIE 0 0\nBIN 1\n")
       == CommandResult { stdout: "1 die: 1 correct, 0 misbinned, 0 duplicate, 0 unchecked\n" }
   })
 }
@@ -571,7 +577,7 @@ table RawLine    | text: Str                  | role: Role {
   no_result      | "210 VDD_LEAK"             | :guarded
   odd_result     | "210 VDD_LEAK PASS FAILED" | :guarded
   both_results   | "210 VDD_LEAK PASS FAIL"   | :guarded
-  many_tests     | "CONT_OPEN VDD_LEAK FAIL"  | :guarded
+  many_tests     | "CONT VDD_LEAK FAIL"       | :guarded
   run_together   | "failing pins IODIE 2 0"   | :guarded
   pins           | "failing pins IO3"         | :note
   longer_pins    | "failing pins2"            | :note
@@ -605,7 +611,7 @@ fn expect_skipped_lines_blank(log: [RawLine], texts: [Text], mark: Str) {
   }
 
   options = texts.map(text => "--ignore '{text}'").join(" ")
-  expect audit_log(options, written) == audit_log("", blanked)
+  expect run_on(options, written) == run_on("", blanked)
 }
 
 test "--ignore does what it should with each line, in a record and on either side" with scenarios {
@@ -644,18 +650,6 @@ test "any log with any --ignore is audited as if the skipped lines were blank" (
   with_tool(() => expect_skipped_lines_blank(log, texts, mark))
 }
 
-const map_header = "lot,wafer,x,y,records,logged_bin,bin,action,reason,where\n"
-const all_pass = "CONT PASS\nVDD_LEAK PASS\nVDD_LEAK_HI PASS\n"
-
-fn map_log(log: Str, test_list: Str = "tests.csv") -> CommandResult {
-  write_file("a.log", log)
-  run_command("--tests {test_list} --map a.log")
-}
-
-fn printed_map(exit_code: u8, rows: Str) -> CommandResult {
-  CommandResult { exit_code, stdout: "{map_header}{rows}\n" }
-}
-
 test "the map has every die, in the order of the log" with scenarios {
   log = "LOT A123\nWAFER 07\nDIE X=1 Y=0\n{all_pass}BIN 1\n"
     + "DIE X=0 Y=0\nCONT PASS\nVDD_LEAK PASS\nVDD_LEAK_HI FAIL\nBIN 1\n"
@@ -669,7 +663,7 @@ test "the map has every die, in the order of the log" with scenarios {
     A123,07,3,0,1,5,,hold,the tester didn't pass it,a.log:17
     A123,07,4,0,1,4,4,keep,VDD_LEAK,a.log:22
     """
-  with_tool(() => { expect map_log(log) == printed_map(1, rows) })
+  with_tool(() => { expect run_on("--map", log) == printed_map(1, rows) })
 }
 
 test "the map holds a die that would pass without a result for every test" with scenarios {
@@ -687,7 +681,7 @@ test "the map holds a die that would pass without a result for every test" with 
     ,3,4,0,1,1,,hold,no result for VDD_LEAK_HI,a.log:16
     ,3,5,0,1,1,1,keep,,a.log:21
     """
-  with_tool(() => { expect map_log(log) == printed_map(1, rows) })
+  with_tool(() => { expect run_on("--map", log) == printed_map(1, rows) })
 }
 
 test "the map holds duplicate and unchecked dies" with scenarios {
@@ -702,7 +696,7 @@ test "the map holds duplicate and unchecked dies" with scenarios {
     A,1,2,0,1,4,,hold,the test has neither PASS nor FAIL,a.log:11
     A,1,3,0,1,,,hold,the record has no BIN line,a.log:18
     """
-  with_tool(() => { expect map_log(log) == printed_map(1, rows) })
+  with_tool(() => { expect run_on("--map", log) == printed_map(1, rows) })
 }
 
 test "the map quotes names and reasons, and holds a failure into the pass bin" with scenarios {
@@ -716,15 +710,13 @@ test "the map quotes names and reasons, and holds a failure into the pass bin" w
     ,,2,0,1,3,8,rebin,"PAD ""A"" OPEN",a.log:9
     ,,3,0,1,1,,hold,"the line mentions a failure, but its result can't be read",a.log:14
     """
-  with_tool(() => {
-    write_file("t.csv", "test,bin\nMONITOR,1\n\"IDD,LOW\",3\n\"PAD \"\"A\"\" OPEN\",8\n")
-    expect map_log(log, "t.csv") == printed_map(1, rows)
-  })
+  list = "test,bin\nMONITOR,1\n\"IDD,LOW\",3\n\"PAD \"\"A\"\" OPEN\",8\n"
+  with_tool(list, () => { expect run_on("--map", log) == printed_map(1, rows) })
 }
 
 test "a map in which every die keeps its bin exits with 0" with scenarios {
   with_tool(() => {
-    expect map_log("DIE 0 0\n{all_pass}BIN 1\nDIE 1 0\nCONT FAIL\nBIN 9\n")
+    expect run_on("--map", "DIE 0 0\n{all_pass}BIN 1\nDIE 1 0\nCONT FAIL\nBIN 9\n")
       == printed_map(0, ",,0,0,1,1,1,keep,,a.log:1\n,,1,0,1,9,9,keep,CONT,a.log:6")
   })
 }
@@ -810,11 +802,6 @@ test "--retests without --map is bad input, and the help has both" with scenario
   })
 }
 
-fn map_with(options: Str, log: Str) -> CommandResult {
-  write_file("a.log", log)
-  run_command("--tests tests.csv --map {options} a.log")
-}
-
 test "with --hold-bin a held die stays in its logged bin" with scenarios {
   log = "LOT A123\nWAFER 07\nDIE 0 0\n{all_pass}BIN 1\n"
     + "DIE 1 0\nVDD_LEAK_HI FAIL\nBIN 4\n"
@@ -829,7 +816,7 @@ test "with --hold-bin a held die stays in its logged bin" with scenarios {
     A123,07,4,0,1,4,4,hold,the test has neither PASS nor FAIL,a.log:19
     """
   with_tool(() => {
-    expect map_with("--hold-bin 99", log) == printed_map(1, rows)
+    expect run_on("--map --hold-bin 99", log) == printed_map(1, rows)
   })
 }
 
@@ -839,7 +826,9 @@ test "a duplicate, or a die with no BIN line, gets the hold bin" with scenarios 
     ,,0,0,2,,0,hold,duplicate,"a.log:1, a.log:6"
     ,,1,0,1,,0,hold,the record has no BIN line,a.log:4
     """
-  with_tool(() => { expect map_with("--hold-bin 0", log) == printed_map(1, rows) })
+  with_tool(() => {
+    expect run_on("--map --hold-bin 0", log) == printed_map(1, rows)
+  })
 }
 
 test "with --retests a held die never stays in an earlier record's bin" with scenarios {
@@ -865,7 +854,7 @@ test "with --retests a held die never stays in an earlier record's bin" with sce
 test "--hold-bin works with --ignore, and exits with 0 if every die keeps its bin" with scenarios {
   log = "WAFER 2\nDIE 0 0\nCONT FAIL\nfailing pins: IO3\nBIN 9\nDIE 1 0\n{all_pass}BIN 1\n"
   with_tool(() => {
-    expect map_with("--hold-bin 99 --ignore 'failing pins'", log)
+    expect run_on("--map --hold-bin 99 --ignore 'failing pins'", log)
       == printed_map(0, ",2,0,0,1,9,9,keep,CONT,a.log:2\n,2,1,0,1,1,1,keep,,a.log:6")
   })
 }
@@ -879,7 +868,7 @@ test "a held die doesn't stay in the pass bin, whichever that is" with scenarios
     ,,2,0,1,0,{from_0},hold,no result for VDD_LEAK,a.log:7
     """
   with_tool(() => {
-    expect map_with("--pass-bin {pass_bin} --hold-bin 99", log) == printed_map(1, rows)
+    expect run_on("--map --pass-bin {pass_bin} --hold-bin 99", log) == printed_map(1, rows)
   })
 }
 
@@ -889,13 +878,13 @@ test "the hold bin can't be the pass bin if a die would get it" with scenarios {
   bin = each(1, 9)  // 9 is also a test's fail bin.
   log = each("DIE 0 0\n", "DIE 0 0\nNEW_T FAIL\nBIN {bin}\n", "DIE 0 0\nBIN 4\nDIE 0 0\nBIN 4\n")
   with_tool(() => {
-    expect map_with("--pass-bin {bin} --hold-bin {bin}", log) == refusal(held_in_pass_bin)
+    expect run_on("--map --pass-bin {bin} --hold-bin {bin}", log) == refusal(held_in_pass_bin)
   })
 }
 
 test "the hold bin may be the pass bin if no die would get it" with scenarios {
   with_tool(() => {
-    expect map_with("--hold-bin 1", "DIE 0 0\n{all_pass}BIN 1\nDIE 1 0\nBIN 6\n")
+    expect run_on("--map --hold-bin 1", "DIE 0 0\n{all_pass}BIN 1\nDIE 1 0\nBIN 6\n")
       == printed_map(1, ",,0,0,1,1,1,keep,,a.log:1\n,,1,0,1,6,6,hold,no result for CONT,a.log:6")
   })
 }
@@ -913,9 +902,9 @@ test "--hold-bin refuses what --pass-bin does, and the error names it" with scen
   number = each("-1", "x", "1.5", "''", "9223372036854775808")
   log = "DIE 0 0\nNEW_T FAIL\nBIN 7\n"
   with_tool(() => {
-    stderr = map_with("--pass-bin {number}", log).stderr.replace("--pass-bin", "--hold-bin")
+    stderr = run_on("--map --pass-bin {number}", log).stderr.replace("--pass-bin", "--hold-bin")
     expect stderr.contains("--hold-bin")
-    expect map_with("--hold-bin {number}", log) == CommandResult { exit_code: 2, stderr }
+    expect run_on("--map --hold-bin {number}", log) == CommandResult { exit_code: 2, stderr }
   })
 }
 
@@ -1021,14 +1010,6 @@ test "the map of two logs agrees with a plain model" (
   })
 }
 
-const two_tests = "test,bin\nCONT,9\nVDD_LEAK,4\n"
-
-fn run_on(list: Str, options: Str, log: [u8]) -> CommandResult {
-  write_file("t.csv", list)
-  write_file("a.log", log)
-  run_command("--tests t.csv {options} a.log")
-}
-
 test "the map holds a die that the tester didn't pass, unless another hold comes first"
     with scenarios {
   passes = "CONT PASS\nVDD_LEAK PASS\nMONITOR PASS\n"
@@ -1048,26 +1029,24 @@ test "the map holds a die that the tester didn't pass, unless another hold comes
     ,,5,0,1,1,9,rebin,CONT,a.log:26
     ,,6,0,1,4,9,rebin,CONT,a.log:29
     """
-  with_tool(() => {
-    expect run_on("{two_tests}MONITOR,1\n", "--map --ignore 210", log) == printed_map(1, rows)
+  with_tool(list: "test,bin\nCONT,9\nVDD_LEAK,4\nMONITOR,1\n", () => {
+    expect run_on("--map --ignore 210", log) == printed_map(1, rows)
   })
 }
 
 test "the tester has to have passed the standing record, and no other" with scenarios {
-  passes = "CONT PASS\nVDD_LEAK PASS\n"
-  first = "LOT A\nWAFER 1\nDIE 0 0\n{passes}BIN 7\nDIE 1 0\n{passes}BIN 1\n"
+  first = "LOT A\nWAFER 1\nDIE 0 0\n{all_pass}BIN 7\nDIE 1 0\n{all_pass}BIN 1\n"
     + "DIE 2 0\nNEW_T FAIL\nBIN 1\n"
-  second = "LOT A\nWAFER 1\nDIE 0 0\n{passes}BIN 1\nDIE 1 0\n{passes}BIN 6\n"
+  second = "LOT A\nWAFER 1\nDIE 0 0\n{all_pass}BIN 1\nDIE 1 0\n{all_pass}BIN 6\n"
   rows = """
     A,1,0,0,2,1,1,keep,,b.log:3
-    A,1,1,0,2,6,6,hold,the tester didn't pass it,b.log:7
-    A,1,2,0,1,1,99,hold,the failing test isn't in the test list,a.log:12
+    A,1,1,0,2,6,6,hold,the tester didn't pass it,b.log:8
+    A,1,2,0,1,1,99,hold,the failing test isn't in the test list,a.log:14
     """
   with_tool(() => {
-    write_file("t.csv", two_tests)
     write_file("a.log", first)
     write_file("b.log", second)
-    expect run_command("--tests t.csv --map --retests --hold-bin 99 a.log b.log")
+    expect run_command("--tests tests.csv --map --retests --hold-bin 99 a.log b.log")
       == printed_map(1, rows)
   })
 }
@@ -1082,7 +1061,7 @@ test "the report lists a die that the tester didn't pass as misbinned" with scen
 
     """
   with_tool(() => {
-    expect run_on(two_tests, "", "DIE 0 0\nCONT PASS\nVDD_LEAK PASS\nNEW_T NG\nBIN 7\n")
+    expect run_on("", "DIE 0 0\n{all_pass}NEW_T NG\nBIN 7\n")
       == CommandResult { exit_code: 1, stdout }
   })
 }
@@ -1105,8 +1084,8 @@ test "padding doesn't change which test a line names" with scenarios {
     6 dies: 3 correct, 3 misbinned, 0 duplicate, 0 unchecked
 
     """
-  with_tool(() => {
-    expect run_on(list, "--ignore PAD", log) == CommandResult { exit_code: 1, stdout }
+  with_tool(list, () => {
+    expect run_on("--ignore PAD", log) == CommandResult { exit_code: 1, stdout }
   })
 }
 
@@ -1118,9 +1097,8 @@ test "a name that has no fields of its own is refused, with its line" with scena
     ("BIN:", "BIN is a keyword in datalogs, so it can't name a test"),
     ("=fail", "fail is a keyword in datalogs, so it can't name a test"),
   )
-  with_tool(() => {
-    expect run_on("test,bin\nIDD LOW,6\nCONT,9\n{name},3\n", "", "DIE 0 0\nIDD:LOW FAIL\nBIN 3\n")
-      == refusal("t.csv:4: {message}")
+  with_tool(list: "test,bin\nIDD LOW,6\nCONT,9\n{name},3\n", () => {
+    expect run_on("", "DIE 0 0\nIDD:LOW FAIL\nBIN 3\n") == refusal("tests.csv:4: {message}")
   })
 }
 
@@ -1242,9 +1220,7 @@ test "a log that goes on in UTF-16 is refused" with scenarios {
   appended = "DIE 1 0\nCONT FAIL\nBIN 1\n".bytes.flat_map(byte => [byte, 0])
   log = concat([good, each("", "Tester \u{0}\u{0}\u{0}\n"), appended])
   options = each("", "--map", "--ignore Tester")
-  with_tool(() => {
-    expect run_on(two_tests, options, log) == refusal("a.log:5: {has_nul}")
-  })
+  with_tool(() => { expect run_on(options, log) == refusal("a.log:5: {has_nul}") })
 }
 
 // Each character takes `width` bytes, of which the one at `place` is its ASCII code.
@@ -1269,8 +1245,7 @@ test "a log is refused wherever any line of it is in a wide encoding, even if th
   at = Int(place) % (lines.size + 1)
   lines.insert(at, concat([if is_ignored { "note " } else { "" }, encoding.encode(line.text)]))
   with_tool(() => {
-    expect run_on(two_tests, "--ignore note", lines.join("\n"))
-      == refusal("a.log:{at + 1}: {has_nul}")
+    expect run_on("--ignore note", lines.join("\n")) == refusal("a.log:{at + 1}: {has_nul}")
   })
 }
 
@@ -1290,7 +1265,7 @@ test "a lone carriage return ends a line, and counts in line numbers" with scena
 
     """
   with_tool(() => {
-    expect run_on(two_tests, "", log) == CommandResult { exit_code: 1, stdout }
+    expect run_on("", log) == CommandResult { exit_code: 1, stdout }
   })
 }
 
@@ -1316,16 +1291,16 @@ test "a log gives the same answer whichever line ends it has, or any mix of them
 
   options = if is_map { "--map --retests" } else { "" }
   with_tool(() => {
-    expected = audit_log(options, lines.join("\n"))
-    for end in LineEnd.all { expect audit_log(options, lines.join(end.text)) == expected }
-    expect audit_log(options, mixed) == expected
+    expected = run_on(options, lines.join("\n"))
+    for end in LineEnd.all { expect run_on(options, lines.join(end.text)) == expected }
+    expect run_on(options, mixed) == expected
   })
 }
 
 test "a log's own byte-order mark may be followed by that of a log that was joined to it"
     with scenarios {
   with_tool(() => {
-    expect run_on(two_tests, "--map", "\u{feff}\u{feff}LOT A\rDIE 0 0\rCONT FAIL\rBIN 9")
+    expect run_on("--map", "\u{feff}\u{feff}LOT A\rDIE 0 0\rCONT FAIL\rBIN 9")
       == printed_map(0, "A,,0,0,1,9,9,keep,CONT,a.log:2")
   })
 }
@@ -1333,7 +1308,7 @@ test "a log's own byte-order mark may be followed by that of a log that was join
 test "a second test list is refused" with scenarios {
   with_tool(() => {
     write_file("u.csv", "test,bin\nCONT,9\n")
-    expect run_on(two_tests, "--tests u.csv --map", "DIE 0 0\nCONT PASS\nBIN 1\n")
+    expect run_on("--tests u.csv --map", "DIE 0 0\nCONT PASS\nBIN 1\n")
       == refusal("--tests was given twice (see --help)")
   })
 }
@@ -1341,7 +1316,7 @@ test "a second test list is refused" with scenarios {
 test "only --ignore and the flags can be given twice, even with the same value" with scenarios {
   options = "--pass-bin 1 --hold-bin 99 --map --map --retests --retests --ignore A --ignore A"
   (name, value) = each(
-    ("--tests", " t.csv"),
+    ("--tests", " tests.csv"),
     ("--pass-bin", " 1"),
     ("--pass-bin", "=0"),
     ("--hold-bin", " 99"),
@@ -1349,8 +1324,7 @@ test "only --ignore and the flags can be given twice, even with the same value" 
   )
   log = "DIE 0 0\nCONT FAIL\nBIN 9\n"
   with_tool(() => {
-    expect run_on(two_tests, options, log) == printed_map(0, ",,0,0,1,9,9,keep,CONT,a.log:1")
-    expect run_on(two_tests, "{options} {name}{value}", log)
-      == refusal("{name} was given twice (see --help)")
+    expect run_on(options, log) == printed_map(0, ",,0,0,1,9,9,keep,CONT,a.log:1")
+    expect run_on("{options} {name}{value}", log) == refusal("{name} was given twice (see --help)")
   })
 }
