@@ -1,5 +1,7 @@
 // These tests run the real main on a simulated machine.
 import server/scenarios { CommandResult, run_command, start_command, write_file }
+import ./features/models/ignore_model { RawLine }
+import ./features/models/sample_logs { MapLog }
 
 const usual_list = "test,bin\nCONT,9\nVDD_LEAK,4\nVDD_LEAK_HI,5\n"
 
@@ -7,7 +9,7 @@ const usual_list = "test,bin\nCONT,9\nVDD_LEAK,4\nVDD_LEAK_HI,5\n"
 const all_pass = "CONT PASS\nVDD_LEAK PASS\nVDD_LEAK_HI PASS\n"
 
 // Plays the scene on a machine that has the list in tests.csv, and one correct die in good.log.
-fn with_tool(list: Str = usual_list, scene: fn()) {
+pub fn with_tool(list: Str = usual_list, scene: fn()) {
   scenarios.run(
     main,
     autostart: false,
@@ -17,19 +19,21 @@ fn with_tool(list: Str = usual_list, scene: fn()) {
 }
 
 // Saves the log as a.log, and runs the tool on it with tests.csv.
-fn run_on(options: Str, log: [u8]) -> CommandResult {
+pub fn run_on(options: Str, log: [u8]) -> CommandResult {
   write_file("a.log", log)
   run_command("--tests tests.csv {options} a.log")
 }
 
-fn refusal(message: Str) -> CommandResult {
+pub fn refusal(message: Str) -> CommandResult {
   CommandResult { exit_code: 2, stderr: "binaudit: {message}\n" }
 }
 
-fn printed_map(exit_code: u8, rows: Str) -> CommandResult {
+pub fn printed_map(exit_code: u8, rows: Str) -> CommandResult {
   header = "lot,wafer,x,y,records,logged_bin,bin,action,reason,where"
   CommandResult { exit_code, stdout: "{header}\n{rows}\n" }
 }
+
+pub const held_in_pass_bin = "--hold-bin is the pass bin, so a held die would be sorted as good"
 
 test "a clean audit exits with 0" with scenarios {
   with_tool(() => {
@@ -284,352 +288,6 @@ test "a report that can't be written exits with 3" with scenarios {
   })
 }
 
-// The rows are in program order. Few names and places are used, so that they often collide.
-table SampleTest | text: Str     | fail_bin: Int? {
-  cont           | "CONT"        | 9
-  leak           | "VDD_LEAK"    | 4
-  leak_hi        | "VDD_LEAK_HI" | 5
-  unlisted       | "VDD_LEAK_LO" | none
-}
-
-type Coordinate = Int where -1 <= it <= 1
-type SampleBin = Int where it is 1 | 4 | 5 | 9
-
-data SampleDie {
-  on_second_wafer: Bool,
-  x: Coordinate,
-  y: Coordinate,
-  runs: List<(SampleTest, Bool)>,  // each test that was run, and whether it passed
-  logged_bin: SampleBin?,
-}
-
-fn SampleDie.wafer(self) -> Int {
-  if @on_second_wafer { 2 } else { 1 }
-}
-
-fn SampleDie.label(self) -> Text { "- {@wafer()} {@x} {@y}" }
-fn SampleDie.failed(self, test: SampleTest) -> Bool { @runs.has((test, false)) }
-
-fn SampleDie.logged(self) -> Text {
-  var text = "WAFER {@wafer()}\nDIE X={@x} Y={@y}\n"
-  for (test, passed) in @runs {
-    text.add("  10 {test.text} 1.5 uA {if passed { "PASS" } else { "FAIL" }}\n")
-  }
-
-  if @logged_bin is some(bin) { text.add("BIN {bin}\n") }
-  text
-}
-
-// The die's section and row as SPEC.md words the rules, or none if it isn't to be listed.
-fn expected_finding(die: SampleDie, lot: [SampleDie]) -> (Text, Text)? {
-  if lot.count(other => other.label() == die.label()) > 1 { return ("Duplicate", die.label()) }
-  if die.failed(:unlisted) {
-    return ("Unchecked", "{die.label()} the failing test isn't in the test list")
-  }
-
-  logged = die.logged_bin else return ("Unchecked", "{die.label()} the record has no BIN line")
-  for test in SampleTest.all {
-    if die.failed(test) and test.fail_bin is some(bin) {
-      if bin == logged { return none }
-      return ("Misbinned", "{die.label()} {logged} {bin} {test.text}")
-    }
-  }
-
-  if logged == 1 { none } else { ("Misbinned", "{die.label()} {logged} 1 (no failure)") }
-}
-
-// The report's rows with their sections, without the padding and the line numbers.
-fn findings_in(printed: Str) -> List<(Text, Text)> {
-  var findings = List<(Text, Text)>()
-  for block in printed.split_text("\n\n") {
-    lines = block.lines()
-    [title, _heading, ..] = lines else continue
-    for row in lines[2..] {
-      findings.push((title, row.words().filter(word => not word.starts_with("-:")).join(" ")))
-    }
-  }
-
-  findings
-}
-
-test "the report agrees with a plain model" (first: SampleDie, rest: List<SampleDie>)
-    with scenarios {
-  lot = [first] + rest
-  var expected = List<(Text, Text)>()
-  for die in lot {
-    if expected_finding(die, lot) is some(finding) { expected.push_unique(finding) }
-  }
-
-  with_tool(() => {
-    ran = run_command("--tests tests.csv -", input: lot.map(die => die.logged()).join(""))
-    expect findings_in(ran.stdout).sorted() == expected.sorted()
-    expect ran.exit_code == if expected.is_empty() { 0 } else { 1 }
-  })
-}
-
-// The test above only makes logs that can be audited, and leaves out where things were logged.
-// Here the lines come in any order, so records are also cut short, and lines fall outside them.
-type SampleLine =
-  | lot(is_second: Bool)
-  | wafer(is_second: Bool)
-  | die(x: Coordinate, y: Coordinate)
-  | bin(SampleBin)
-  | result(SampleTest, passed: Bool)
-  | odd_failure(SampleTest)
-  | comment
-
-fn SampleLine.fields(self) -> List<Text> {
-  match self {
-    :lot(is_second) => ["LOT", if is_second { "B" } else { "A" }]
-    :wafer(is_second) => ["WAFER", if is_second { "07" } else { "7" }]
-    :die(x, y) => ["DIE", "{x}", "{y}"]
-    :bin(bin) => ["BIN", "{bin}"]
-    :result(test, passed) => ["10", test.text, if passed { "Pass" } else { "fail" }]
-    :odd_failure(test) => ["[{test.text}]", "[FAILED]"]
-    :comment => ["site", "2"]
-  }
-}
-
-// `finding` is the section and the end of the row that the die gets if this is its only record.
-// `mapped` is the end of its row in the map if this record stands.
-data ModelRecord { die: Text, place: Text, finding: (Text, Text)?, mapped: Text }
-
-// The finding for the DIE line at `start`, which it works out by reading on from there.
-fn finding_at(log: [SampleLine], start: Size, name: Str, pass_bin: Int) -> (Text, Text)? {
-  var failed = List<SampleTest>()
-  for at in start + 1..log.size {
-    match log[at] {
-      :lot(_) | :wafer(_) | :die(_, _) => break
-      :result(_, true) | :comment => {}
-      :result(:unlisted, false) =>
-        return ("Unchecked", "the failing test isn't in the test list {name}:{at + 1}")
-      :odd_failure(_) => {
-        reason = "the line mentions a failure, but its result can't be read"
-        return ("Unchecked", "{reason} {name}:{at + 1}")
-      }
-      :result(test, false) => failed.push(test)
-      :bin(logged) => {
-        first = failed.min_by(test => Int(test))
-        correct = first?.fail_bin else pass_bin
-        if logged == correct { return none }
-        deciding = first?.text else "(no failure)"
-        return ("Misbinned", "{logged} {correct} {deciding} {name}:{start + 1}")
-      }
-    }
-  }
-
-  ("Unchecked", "the record has no BIN line {name}:{start + 1}")
-}
-
-type Refused { message: Text }
-
-fn model_records(log: [SampleLine], name: Str, pass_bin: Int) -> List<ModelRecord> {
-  var records = List<ModelRecord>(), lot = "-", wafer = "-"
-  for at, line in log {
-    place = "{name}:{at + 1}"
-    opener = log[..at].last_where(each => each is :lot(_) | :wafer(_) | :die(_, _) | :bin(_))
-    if opener is not some(:die(_, _)) and line is :bin(_) | :result(_, false) {
-      word = if line is :bin(_) { "BIN" } else { "FAIL" }
-      hint = if line is :bin(_) { "" } else { " (if the line is harmless, skip it with --ignore)" }
-      fail Refused {
-        message: "{place}: {word} outside a die's record, which runs from DIE to BIN{hint}",
-      }
-    }
-
-    if line is :lot(_) { lot = line.fields()[1] }
-    if line is :wafer(_) { wafer = line.fields()[1] }
-    if line is :die(x, y) {
-      finding = finding_at(log, at, name, pass_bin)
-      mapped = mapped_at(log, at, name, pass_bin)
-      records.push(ModelRecord { die: "{lot} {wafer} {x} {y}", place, finding, mapped })
-    }
-  }
-
-  if records.is_empty() { fail Refused { message: "{name}: no DIE line was found" } }
-  records
-}
-
-// The whole result, with one space between the report's columns.
-fn model_audit(first: [SampleLine], second: [SampleLine], pass_bin: Int) -> CommandResult {
-  records = (
-    model_records(first, "a.log", pass_bin) + model_records(second, "-", pass_bin)
-  ) catch Refused(e) {
-    return refusal(e.message)
-  }
-
-  var findings = List<(Text, Text)>(), correct = 0
-  for die, group in records.group_by(record => record.die) {
-    if group.size > 1 {
-      findings.push(("Duplicate", "{die} {group.map(record => record.place).join(", ")}"))
-    } else if group[0].finding is some((title, details)) {
-      findings.push((title, "{die} {details}"))
-    } else {
-      correct += 1
-    }
-  }
-
-  var stdout = ""
-  var summary = "{(correct + findings.size).with_noun("die", "dies")}: {correct} correct"
-  for (title, headings) in [
-    ("Misbinned", "Logged bin Correct bin Deciding test Where"),
-    ("Duplicate", "Where"),
-    ("Unchecked", "Reason Where"),
-  ] {
-    rows = findings.filter(finding => finding.0 == title).map(finding => finding.1)
-    if rows.size > 0 {
-      stdout.add("{title}\nLot Wafer X Y {headings}\n{rows.join("\n")}\n\n")
-    }
-
-    summary.add(", {rows.size} {title.lower_ascii()}")
-  }
-
-  CommandResult {
-    exit_code: if findings.is_empty() { 0 } else { 1 },
-    stdout: "{stdout}{summary}\n",
-  }
-}
-
-// A run of lines, which is usually a whole record, so that many logs aren't refused.
-type Stretch =
-  | record(x: Coordinate, y: Coordinate, runs: List<(SampleTest, Bool)>, bin: SampleBin)
-  | with_line(x: Coordinate, y: Coordinate, line: SampleLine, bin: SampleBin?)
-  | line(SampleLine)
-
-type SampleLog = List<Stretch> where it.size <= 6
-
-fn lines_of(log: SampleLog) -> List<SampleLine> {
-  var lines = List<SampleLine>()
-  for stretch in log {
-    match stretch {
-      :record(x, y, runs, bin) => {
-        lines.push(:die(x, y))
-        for (test, passed) in runs { lines.push(:result(test, passed)) }
-        lines.push(:bin(bin))
-      }
-      :with_line(x, y, line, bin) => {
-        lines.push(:die(x, y))
-        lines.push(line)
-        if bin is some(logged) { lines.push(:bin(logged)) }
-      }
-      :line(line) => lines.push(line)
-    }
-  }
-
-  lines
-}
-
-test "all that's printed for two logs agrees with a plain model" (
-  first: SampleLog,
-  second: SampleLog,
-  pass_bin: SampleBin,
-  style: u8,
-) with scenarios {
-  marks = [" ", "\t", ",", "; ", ":", "=", " | ", "\",\"", "\u{c}"]
-  mark = marks[style % 9]
-  line_end = if style % 2 == 0 { "\r\n" } else { "\n" }
-  texts =
-    [first, second].map(log => lines_of(log).map(line => line.fields().join(mark)).join(line_end))
-
-  with_tool(() => {
-    write_file("a.log", texts[0])
-    ran = run_command("--tests tests.csv --pass-bin {pass_bin} a.log -", input: texts[1])
-    stdout = ran.stdout.split('\n').map(line => line.words().list().join(" ")).join("\n")
-    expect CommandResult { ..ran, stdout }
-      == model_audit(lines_of(first), lines_of(second), pass_bin)
-  })
-}
-
-// What --ignore may do with a line that matches. A `place` names a lot or a wafer, and like a
-// `guarded` line it's only skipped outside a record.
-type Role = die | bin | place | guarded | note
-
-table RawLine    | text: Str                  | role: Role {
-  die            | "DIE 0 0"                  | :die
-  other_die      | "DIE X 1 Y 0"              | :die
-  bin            | "BIN 1"                    | :bin
-  lot            | "LOT B"                    | :place
-  wafer          | "WAFER START"              | :place
-  bad_lot        | "LOT"                      | :guarded
-  bad_wafer      | "WAFER START 2"            | :guarded
-  bad_die        | "DIE 3"                    | :guarded
-  bad_bin        | "BIN SUMMARY"              | :guarded
-  listed_failure | "210 VDD_LEAK FAIL"        | :guarded
-  no_result      | "210 VDD_LEAK"             | :guarded
-  odd_result     | "210 VDD_LEAK PASS FAILED" | :guarded
-  both_results   | "210 VDD_LEAK PASS FAIL"   | :guarded
-  many_tests     | "CONT VDD_LEAK FAIL"       | :guarded
-  run_together   | "failing pins IODIE 2 0"   | :guarded
-  pins           | "failing pins IO3"         | :note
-  longer_pins    | "failing pins2"            | :note
-  capital_pins   | "Failing pins"             | :note
-  later_pins     | "no failing pins"          | :note
-  unlisted       | "210 VDD_LEAK_LO FAIL"     | :note
-  tally          | "Pass 3 Fail 1"            | :note
-  longer_keyword | "BINS failed"              | :note
-}
-
-// The TEXT that has this many of the line's fields, or all if it has fewer.
-fn RawLine.beginning(self, count: Size) -> Text {
-  @text.words().list().first_items(count).join(" ")
-}
-
-// Expects what an audit without the option gives, once the lines that should be skipped are blank.
-fn expect_skipped_lines_blank(log: [RawLine], texts: [Text], mark: Str) {
-  var written = "", blanked = "", is_inside = false
-  for line in log {
-    is_match = texts.any(text => "{line.text} ".starts_with("{text} "))
-    is_skipped = is_match and match line.role {
-      :die | :bin => false
-      :place | :guarded => not is_inside
-      :note => true
-    }
-
-    text = " {line.text}".replace(" ", mark)
-    written.add("{text}\n")
-    blanked.add(if is_skipped { "\n" } else { "{text}\n" })
-    if line.role is :die | :bin | :place { is_inside = line.role is :die }
-  }
-
-  options = texts.map(text => "--ignore '{text}'").join(" ")
-  expect run_on(options, written) == run_on("", blanked)
-}
-
-test "--ignore does what it should with each line, in a record and on either side" with scenarios {
-  line = each(RawLine.all)
-  with_tool(() => {
-    for place in 0..=2 {
-      var log: List<RawLine> = [:die, :bin]
-      log.insert(place, line)
-      for count in 1..=3 {
-        expect_skipped_lines_blank(log, [line.beginning(count)], " ")
-      }
-
-      expect_skipped_lines_blank(log, ["failing pins", "WAFER START 2", "21"], ":\t")
-    }
-  })
-}
-
-// A line, and how many of its fields to give --ignore, if any.
-data RawStep { line: RawLine, ignored_fields: u8, has_own_record: Bool }
-
-type RawSteps = List<RawStep> where it.size <= 8
-
-test "any log with any --ignore is audited as if the skipped lines were blank" (
-  steps: RawSteps,
-  style: u8,
-) with scenarios {
-  var log: List<RawLine> = [:other_die, :bin], texts = List<Text>()
-  for step in steps {
-    if step.has_own_record { log.push(:die) }
-    log.push(step.line)
-    if step.has_own_record { log.push(:bin) }
-    if step.ignored_fields > 0 { texts.push(step.line.beginning(step.ignored_fields)) }
-  }
-
-  mark = [" ", "\t ", "\u{c}", ",", ": ", "=", "|", "\";\""][style % 8]
-  with_tool(() => expect_skipped_lines_blank(log, texts, mark))
-}
-
 test "the map has every die, in the order of the log" with scenarios {
   log = "LOT A123\nWAFER 07\nDIE X=1 Y=0\n{all_pass}BIN 1\n"
     + "DIE X=0 Y=0\nCONT PASS\nVDD_LEAK PASS\nVDD_LEAK_HI FAIL\nBIN 1\n"
@@ -852,8 +510,6 @@ test "a held die doesn't stay in the pass bin, whichever that is" with scenarios
   })
 }
 
-const held_in_pass_bin = "--hold-bin is the pass bin, so a held die would be sorted as good"
-
 test "the hold bin can't be the pass bin if a die would get it" with scenarios {
   bin = each(1, 9)  // 9 is also a test's fail bin.
   log = each("DIE 0 0\n", "DIE 0 0\nNEW_T FAIL\nBIN {bin}\n", "DIE 0 0\nBIN 4\nDIE 0 0\nBIN 4\n")
@@ -885,108 +541,6 @@ test "--hold-bin refuses what --pass-bin does, and the error names it" with scen
     stderr = run_on("--map --pass-bin {number}", log).stderr.replace("--pass-bin", "--hold-bin")
     expect stderr.contains("--hold-bin")
     expect run_on("--map --hold-bin {number}", log) == CommandResult { exit_code: 2, stderr }
-  })
-}
-
-// The cells from logged_bin on, for the DIE line at `start`.
-fn mapped_at(log: [SampleLine], start: Size, name: Str, pass_bin: Int) -> Text {
-  rest = log[start + 1..]
-  size = rest.find_where(line => line is :lot(_) | :wafer(_) | :die(_, _) | :bin(_)) else rest.size
-  body = rest[..size]
-  logged = if rest.get(size) is some(:bin(bin)) { "{bin}" } else { "" }
-  if finding_at(log, start, name, pass_bin) is some(("Unchecked", details)) {
-    (reason, place) = details.cut_last(' ')
-    cell = if reason.has(',') { "\"{reason}\"" } else { "{reason}" }
-    return "{logged},,hold,{cell},{place else panic("a finding ends with its place")}"
-  }
-
-  listed = SampleTest.all.filter(test => test != :unlisted)
-  deciding = listed.first_where(test => body.has(:result(test, false)))
-  correct = deciding?.fail_bin else pass_bin
-  missing = listed.first_where(
-    test => not body.has(:result(test, true)) and not body.has(:result(test, false))
-  )
-  if correct == pass_bin and missing is some(test) {
-    return "{logged},,hold,no result for {test.text},{name}:{start + 1}"
-  }
-
-  action = if logged == "{correct}" { "keep" } else { "rebin" }
-  if action == "rebin" and correct == pass_bin {
-    return "{logged},,hold,the tester didn't pass it,{name}:{start + 1}"
-  }
-
-  "{logged},{correct},{action},{deciding?.text else ""},{name}:{start + 1}"
-}
-
-fn model_map(
-  first: [SampleLine],
-  second: [SampleLine],
-  pass_bin: Int,
-  retests: Bool,
-  hold_bin: Int?,
-) -> CommandResult {
-  records = (
-    model_records(first, "a.log", pass_bin) + model_records(second, "-", pass_bin)
-  ) catch Refused(e) {
-    return refusal(e.message)
-  }
-
-  var rows = List<Text>()
-  for at, record in records {
-    if records[..at].any(earlier => earlier.die == record.die) { continue }
-    own = records.filter(other => other.die == record.die)
-    ids = record.die.words().map(word => if word == "-" { "" } else { "{word}" })
-    var ending = if own.size == 1 or (retests and not ids.has("")) {
-      own[own.size - 1].mapped
-    } else {
-      ",,hold,duplicate,\"{own.map(other => other.place).join(", ")}\""
-    }
-
-    if hold_bin is some(n) and ending.cut_text(",,hold,") is (logged, some(rest)) {
-      bin = if logged == "" or logged == "{pass_bin}" { "{n}" } else { "{logged}" }
-      if bin == "{pass_bin}" { return refusal(held_in_pass_bin) }
-      ending = "{logged},{bin},hold,{rest}"
-    }
-
-    rows.push("{ids.join(",")},{own.size},{ending}")
-  }
-
-  printed_map(if rows.all(row => row.contains(",keep,")) { 0 } else { 1 }, rows.join("\n"))
-}
-
-// Random logs seldom have both ids, or a die with every result, so this can add them.
-data MapLog { log: SampleLog, has_ids: Bool, passes_on_each_die: List<SampleTest> }
-
-fn MapLog.lines(self) -> List<SampleLine> {
-  var lines: List<SampleLine> = if @has_ids { [:lot(false), :wafer(false)] } else { [] }
-  for line in lines_of(@log) {
-    lines.push(line)
-    if line is :die(_, _) {
-      for test in @passes_on_each_die { lines.push(:result(test, true)) }
-    }
-  }
-
-  lines
-}
-
-test "the map of two logs agrees with a plain model" (
-  first: MapLog,
-  second: MapLog,
-  pass_bin: SampleBin,
-  hold_bin: SampleBin,
-) with scenarios {
-  texts = [first, second].map(log => log.lines().map(line => line.fields().join(" ")).join("\n"))
-  with_tool(() => {
-    write_file("a.log", texts[0])
-    for retests in [false, true] {
-      options = "--pass-bin {pass_bin} --map {if retests { "--retests" } else { "" }}"
-      expect run_command("--tests tests.csv {options} a.log -", input: texts[1])
-        == model_map(first.lines(), second.lines(), pass_bin, retests, none)
-      expect run_command(
-        "--tests tests.csv {options} --hold-bin {hold_bin} a.log -",
-        input: texts[1],
-      ) == model_map(first.lines(), second.lines(), pass_bin, retests, hold_bin)
-    }
   })
 }
 
