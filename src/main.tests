@@ -6,7 +6,7 @@ import ./features/models/sample_logs { MapLog }
 const usual_list = "test,bin\nCONT,9\nVDD_LEAK,4\nVDD_LEAK_HI,5\n"
 
 // A pass of each test in the usual list.
-const all_pass = "CONT PASS\nVDD_LEAK PASS\nVDD_LEAK_HI PASS\n"
+pub const all_pass = "CONT PASS\nVDD_LEAK PASS\nVDD_LEAK_HI PASS\n"
 
 // Plays the scene on a machine that has the list in tests.csv, and one correct die in good.log.
 pub fn with_tool(list: Str = usual_list, scene: fn()) {
@@ -285,303 +285,6 @@ test "a report that can't be written exits with 3" with scenarios {
     process = start_command("--tests tests.csv good.log")
     process.close_output()
     expect process.wait_for_exit(1m) == 3
-  })
-}
-
-test "the map has every die, in the order of the log" with scenarios {
-  log = "LOT A123\nWAFER 07\nDIE X=1 Y=0\n{all_pass}BIN 1\n"
-    + "DIE X=0 Y=0\nCONT PASS\nVDD_LEAK PASS\nVDD_LEAK_HI FAIL\nBIN 1\n"
-    + "DIE X=2 Y=-1\nVDD_LEAK FAIL\nCONT FAIL\nBIN 4\n"
-    + "DIE X=3 Y=0\n{all_pass}BIN 5\n"
-    + "DIE X=4 Y=0\nCONT PASS\nVDD_LEAK FAIL\nBIN 4\n"
-  rows = """
-    A123,07,1,0,1,1,1,keep,,a.log:3
-    A123,07,0,0,1,1,5,rebin,VDD_LEAK_HI,a.log:8
-    A123,07,2,-1,1,4,9,rebin,CONT,a.log:13
-    A123,07,3,0,1,5,,hold,the tester didn't pass it,a.log:17
-    A123,07,4,0,1,4,4,keep,VDD_LEAK,a.log:22
-    """
-  with_tool(() => { expect run_on("--map", log) == printed_map(1, rows) })
-}
-
-test "the map holds a die that would pass without a result for every test" with scenarios {
-  log = "WAFER 3\nDIE 0 0\nCONT PASS\nVDD_LEAK_HI PASS\nVDD_LEAK_HI PASS\nBIN 1\n"
-    + "DIE 1 0\nBIN 6\n"
-    + "DIE 2 0\nCONT PASS\nVDD_LEAK VDD_LEAK_HI PASS\nBIN 1\n"
-    + "DIE 3 0\nVDD_LEAK_HI FAIL\nBIN 5\n"
-    + "DIE 4 0\nCONT PASS\nVDD_LEAK PASS\nBIN 1\nVDD_LEAK_HI PASS\n"
-    + "DIE 5 0\nVDD_LEAK_HI Pass\nNEW_T PASS\npass VDD_LEAK\nCONT PASS\nBIN 1\n"
-  rows = """
-    ,3,0,0,1,1,,hold,no result for VDD_LEAK,a.log:2
-    ,3,1,0,1,6,,hold,no result for CONT,a.log:7
-    ,3,2,0,1,1,,hold,no result for VDD_LEAK,a.log:9
-    ,3,3,0,1,5,5,keep,VDD_LEAK_HI,a.log:13
-    ,3,4,0,1,1,,hold,no result for VDD_LEAK_HI,a.log:16
-    ,3,5,0,1,1,1,keep,,a.log:21
-    """
-  with_tool(() => { expect run_on("--map", log) == printed_map(1, rows) })
-}
-
-test "the map holds duplicate and unchecked dies" with scenarios {
-  log = "LOT A\nWAFER 1\nDIE 0 0\nCONT FAIL\nBIN 9\n"
-    + "DIE 1 0\nNEW_T FAIL\nBIN 1\n"
-    + "DIE 2 0\nCONT PASS\nVDD_LEAK FAILED\nBIN 4\n"
-    + "DIE 0 0\n{all_pass}BIN 1\n"
-    + "DIE 3 0\nCONT PASS\n"
-  rows = """
-    A,1,0,0,2,,,hold,duplicate,"a.log:3, a.log:13"
-    A,1,1,0,1,1,,hold,the failing test isn't in the test list,a.log:7
-    A,1,2,0,1,4,,hold,the test has neither PASS nor FAIL,a.log:11
-    A,1,3,0,1,,,hold,the record has no BIN line,a.log:18
-    """
-  with_tool(() => { expect run_on("--map", log) == printed_map(1, rows) })
-}
-
-test "the map quotes names and reasons, and holds a failure into the pass bin" with scenarios {
-  log = "DIE 0 0\nMONITOR FAIL\nBIN 1\n"
-    + "DIE 1 0\nMONITOR FAIL\nIDD,LOW PASS\nPAD \"A\" OPEN PASS\nBIN 1\n"
-    + "DIE 2 0\nPAD \"A\" OPEN FAIL\nBIN 3\n"
-    + "DIE 3 0\nMONITOR PASS\nFailures: 0\nBIN 1\n"
-  rows = """
-    ,,0,0,1,1,,hold,"no result for IDD,LOW",a.log:1
-    ,,1,0,1,1,1,keep,MONITOR,a.log:4
-    ,,2,0,1,3,8,rebin,"PAD ""A"" OPEN",a.log:9
-    ,,3,0,1,1,,hold,"the line mentions a failure, but its result can't be read",a.log:14
-    """
-  list = "test,bin\nMONITOR,1\n\"IDD,LOW\",3\n\"PAD \"\"A\"\" OPEN\",8\n"
-  with_tool(list, () => { expect run_on("--map", log) == printed_map(1, rows) })
-}
-
-test "a map in which every die keeps its bin exits with 0" with scenarios {
-  with_tool(() => {
-    expect run_on("--map", "DIE 0 0\n{all_pass}BIN 1\nDIE 1 0\nCONT FAIL\nBIN 9\n")
-      == printed_map(0, ",,0,0,1,1,1,keep,,a.log:1\n,,1,0,1,9,9,keep,CONT,a.log:6")
-  })
-}
-
-test "bad input prints no map" with scenarios {
-  with_tool(() => {
-    write_file("bad.log", "DIE 0 0\nBIN x\n")
-    expect run_command("--tests tests.csv --map good.log bad.log")
-      == refusal("bad.log:2: expected a whole number of 0 or more after BIN, as in BIN 7")
-  })
-}
-
-test "a map that can't be written exits with 3" with scenarios {
-  with_tool(() => {
-    process = start_command("--tests tests.csv --map good.log")
-    process.close_output()
-    expect process.wait_for_exit(1m) == 3
-  })
-}
-
-test "with --retests a die's last record stands, in the order the logs are named" with scenarios {
-  first = "LOT A\nWAFER 1\nDIE 0 0\nCONT FAIL\nBIN 9\n"
-    + "DIE 1 0\nCONT FAIL\nBIN 9\n"
-    + "DIE 2 0\n{all_pass}BIN 1\n"
-    + "DIE 3 0\nCONT PASS\nVDD_LEAK PASS\nVDD_LEAK_HI FAIL\nBIN 5\n"
-    + "DIE 4 0\nNEW_T FAIL\nBIN 7\n"
-    + "DIE 1 0\n{all_pass}BIN 1\n"
-  second = "LOT A\nWAFER 1\nDIE 4 0\nCONT FAIL\nBIN 9\n"
-    + "DIE 3 0\nVDD_LEAK_HI PASS\nBIN 1\n"
-    + "DIE 1 0\nCONT PASS\nVDD_LEAK FAIL\nBIN 1\n"
-    + "DIE 0 0\n{all_pass}BIN 1\n"
-    + "DIE 2 0\nCONT PASS\n"
-  rows = """
-    A,1,0,0,2,1,1,keep,,b.log:13
-    A,1,1,0,3,1,4,rebin,VDD_LEAK,b.log:9
-    A,1,2,0,2,,,hold,the record has no BIN line,b.log:18
-    A,1,3,0,2,1,,hold,no result for CONT,b.log:6
-    A,1,4,0,2,9,9,keep,CONT,b.log:3
-    """
-  with_tool(() => {
-    write_file("z.log", first)
-    write_file("b.log", second)
-    expect run_command("--tests tests.csv --map --retests z.log b.log") == printed_map(1, rows)
-  })
-}
-
-test "--retests only applies to a die with both a lot and a wafer" with scenarios {
-  first = "WAFER 1\nDIE 0 0\nCONT FAIL\nBIN 9\nDIE 0 0\nVDD_LEAK FAIL\nBIN 4\n"
-    + "DIE 1 0\nCONT FAIL\nBIN 9\n"
-  second = "LOT A\nDIE 0 0\nCONT FAIL\nBIN 9\nDIE 0 0\nCONT FAIL\nBIN 9\n"
-    + "WAFER 1\nDIE 0 0\nCONT FAIL\nBIN 9\nDIE 0 0\nVDD_LEAK FAIL\nBIN 4\n"
-  rows = """
-    ,1,0,0,2,,,hold,duplicate,"a.log:2, a.log:5"
-    ,1,1,0,1,9,9,keep,CONT,a.log:8
-    A,,0,0,2,,,hold,duplicate,"b.log:2, b.log:5"
-    A,1,0,0,2,4,4,keep,VDD_LEAK,b.log:12
-    """
-  with_tool(() => {
-    write_file("a.log", first)
-    write_file("b.log", second)
-    expect run_command("--tests tests.csv --map --retests a.log b.log") == printed_map(1, rows)
-  })
-}
-
-test "--retests works with --pass-bin, --ignore and standard input" with scenarios {
-  log = "LOT A\nWAFER 1\nDIE 0 0\nCONT FAIL\nBIN 4\n"
-    + "DIE 1 0\nCONT FAIL\nfailing pins: IO3\nBIN 9\n"
-    + "DIE 0 0\n{all_pass}BIN 0\n"
-  options = "--map --retests --pass-bin 0 --ignore 'failing pins'"
-  with_tool(() => {
-    expect run_command("--tests tests.csv {options} -", input: log)
-      == printed_map(0, "A,1,0,0,2,0,0,keep,,-:10\nA,1,1,0,1,9,9,keep,CONT,-:6")
-  })
-}
-
-test "--retests without --map is bad input, and the help has both" with scenarios {
-  with_tool(() => {
-    write_file("a.log", "LOT A\nWAFER 1\nDIE 0 0\nCONT FAIL\nBIN 9\n")
-    expect run_command("--tests tests.csv --retests a.log")
-      == refusal("--retests only works with --map (see --help)")
-    help = run_command("--help").stdout
-    expect help.contains("\n  --map ") and help.contains("\n  --retests ")
-  })
-}
-
-test "with --hold-bin a held die stays in its logged bin" with scenarios {
-  log = "LOT A123\nWAFER 07\nDIE 0 0\n{all_pass}BIN 1\n"
-    + "DIE 1 0\nVDD_LEAK_HI FAIL\nBIN 4\n"
-    + "DIE 2 0\nNEW_T FAIL\nBIN 7\n"
-    + "DIE 3 0\nCONT PASS\nBIN 6\n"
-    + "DIE 4 0\nCONT FAIL\nVDD_LEAK\nBIN 4\n"
-  rows = """
-    A123,07,0,0,1,1,1,keep,,a.log:3
-    A123,07,1,0,1,4,5,rebin,VDD_LEAK_HI,a.log:8
-    A123,07,2,0,1,7,7,hold,the failing test isn't in the test list,a.log:12
-    A123,07,3,0,1,6,6,hold,no result for VDD_LEAK,a.log:14
-    A123,07,4,0,1,4,4,hold,the test has neither PASS nor FAIL,a.log:19
-    """
-  with_tool(() => {
-    expect run_on("--map --hold-bin 99", log) == printed_map(1, rows)
-  })
-}
-
-test "a duplicate, or a die with no BIN line, gets the hold bin" with scenarios {
-  log = "DIE 0 0\nCONT FAIL\nBIN 9\nDIE 1 0\nVDD_LEAK FAIL\nDIE 0 0\nCONT FAIL\nBIN 9\n"
-  rows = """
-    ,,0,0,2,,0,hold,duplicate,"a.log:1, a.log:6"
-    ,,1,0,1,,0,hold,the record has no BIN line,a.log:4
-    """
-  with_tool(() => {
-    expect run_on("--map --hold-bin 0", log) == printed_map(1, rows)
-  })
-}
-
-test "with --retests a held die never stays in an earlier record's bin" with scenarios {
-  first = "LOT A\nWAFER 1\nDIE 0 0\nVDD_LEAK FAIL\nBIN 4\n"
-    + "DIE 1 0\nVDD_LEAK_HI FAIL\nBIN 5\n"
-    + "DIE 2 0\nNEW_T FAIL\nBIN 7\n"
-  second = "LOT A\nWAFER 1\nDIE 2 0\n{all_pass}BIN 1\n"
-    + "DIE 0 0\nNEW_T FAIL\nBIN 6\n"
-    + "DIE 1 0\nCONT PASS\n"
-  rows = """
-    A,1,0,0,2,6,6,hold,the failing test isn't in the test list,b.log:9
-    A,1,1,0,2,,9,hold,the record has no BIN line,b.log:11
-    A,1,2,0,2,1,1,keep,,b.log:3
-    """
-  with_tool(() => {
-    write_file("a.log", first)
-    write_file("b.log", second)
-    expect run_command("--tests tests.csv --map --retests --hold-bin 9 a.log b.log")
-      == printed_map(1, rows)
-  })
-}
-
-test "--hold-bin works with --ignore, and exits with 0 if every die keeps its bin" with scenarios {
-  log = "WAFER 2\nDIE 0 0\nCONT FAIL\nfailing pins: IO3\nBIN 9\nDIE 1 0\n{all_pass}BIN 1\n"
-  with_tool(() => {
-    expect run_on("--map --hold-bin 99 --ignore 'failing pins'", log)
-      == printed_map(0, ",2,0,0,1,9,9,keep,CONT,a.log:2\n,2,1,0,1,1,1,keep,,a.log:6")
-  })
-}
-
-test "a held die doesn't stay in the pass bin, whichever that is" with scenarios {
-  log = "DIE 0 0\nNEW_T FAIL\nBIN 1\nDIE 1 0\nCONT PASS\nBIN 1\nDIE 2 0\nCONT PASS\nBIN 0\n"
-  (pass_bin, from_1, from_0) = each((1, 99, 0), (0, 1, 99))
-  rows = """
-    ,,0,0,1,1,{from_1},hold,the failing test isn't in the test list,a.log:2
-    ,,1,0,1,1,{from_1},hold,no result for VDD_LEAK,a.log:4
-    ,,2,0,1,0,{from_0},hold,no result for VDD_LEAK,a.log:7
-    """
-  with_tool(() => {
-    expect run_on("--map --pass-bin {pass_bin} --hold-bin 99", log) == printed_map(1, rows)
-  })
-}
-
-test "the hold bin can't be the pass bin if a die would get it" with scenarios {
-  bin = each(1, 9)  // 9 is also a test's fail bin.
-  log = each("DIE 0 0\n", "DIE 0 0\nNEW_T FAIL\nBIN {bin}\n", "DIE 0 0\nBIN 4\nDIE 0 0\nBIN 4\n")
-  with_tool(() => {
-    expect run_on("--map --pass-bin {bin} --hold-bin {bin}", log) == refusal(held_in_pass_bin)
-  })
-}
-
-test "the hold bin may be the pass bin if no die would get it" with scenarios {
-  with_tool(() => {
-    expect run_on("--map --hold-bin 1", "DIE 0 0\n{all_pass}BIN 1\nDIE 1 0\nBIN 6\n")
-      == printed_map(1, ",,0,0,1,1,1,keep,,a.log:1\n,,1,0,1,6,6,hold,no result for CONT,a.log:6")
-  })
-}
-
-test "--hold-bin needs --map, and is in the help" with scenarios {
-  with_tool(() => {
-    write_file("a.log", "DIE 0 0\nNEW_T FAIL\nBIN 7\n")
-    expect run_command("--tests tests.csv --hold-bin 99 a.log")
-      == refusal("--hold-bin only works with --map (see --help)")
-    expect run_command("--help").stdout.contains("\n  --hold-bin N ")
-  })
-}
-
-test "--hold-bin refuses what --pass-bin does, and the error names it" with scenarios {
-  number = each("-1", "x", "1.5", "''", "9223372036854775808")
-  log = "DIE 0 0\nNEW_T FAIL\nBIN 7\n"
-  with_tool(() => {
-    stderr = run_on("--map --pass-bin {number}", log).stderr.replace("--pass-bin", "--hold-bin")
-    expect stderr.contains("--hold-bin")
-    expect run_on("--map --hold-bin {number}", log) == CommandResult { exit_code: 2, stderr }
-  })
-}
-
-test "the map holds a die that the tester didn't pass, unless another hold comes first"
-    with scenarios {
-  passes = "CONT PASS\nVDD_LEAK PASS\nMONITOR PASS\n"
-  log = "DIE 0 0\n{passes}NEW_T NG\nBIN 7\n"
-    + "DIE 1 0\n{passes}210 NEW_T FAIL\nBIN 7\n"
-    + "DIE 2 0\nCONT PASS\nVDD_LEAK PASS\nMONITOR FAIL\nBIN 3\n"
-    + "DIE 3 0\nCONT PASS\nBIN 7\n"
-    + "DIE 4 0\n{passes}BIN 1\n"
-    + "DIE 5 0\nCONT FAIL\nBIN 1\n"
-    + "DIE 6 0\nCONT FAIL\nBIN 4\n"
-  rows = """
-    ,,0,0,1,7,,hold,the tester didn't pass it,a.log:1
-    ,,1,0,1,7,,hold,the tester didn't pass it,a.log:7
-    ,,2,0,1,3,,hold,the tester didn't pass it,a.log:13
-    ,,3,0,1,7,,hold,no result for VDD_LEAK,a.log:18
-    ,,4,0,1,1,1,keep,,a.log:21
-    ,,5,0,1,1,9,rebin,CONT,a.log:26
-    ,,6,0,1,4,9,rebin,CONT,a.log:29
-    """
-  with_tool(list: "test,bin\nCONT,9\nVDD_LEAK,4\nMONITOR,1\n", () => {
-    expect run_on("--map --ignore 210", log) == printed_map(1, rows)
-  })
-}
-
-test "the tester has to have passed the standing record, and no other" with scenarios {
-  first = "LOT A\nWAFER 1\nDIE 0 0\n{all_pass}BIN 7\nDIE 1 0\n{all_pass}BIN 1\n"
-    + "DIE 2 0\nNEW_T FAIL\nBIN 1\n"
-  second = "LOT A\nWAFER 1\nDIE 0 0\n{all_pass}BIN 1\nDIE 1 0\n{all_pass}BIN 6\n"
-  rows = """
-    A,1,0,0,2,1,1,keep,,b.log:3
-    A,1,1,0,2,6,6,hold,the tester didn't pass it,b.log:8
-    A,1,2,0,1,1,99,hold,the failing test isn't in the test list,a.log:14
-    """
-  with_tool(() => {
-    write_file("a.log", first)
-    write_file("b.log", second)
-    expect run_command("--tests tests.csv --map --retests --hold-bin 99 a.log b.log")
-      == printed_map(1, rows)
   })
 }
 
