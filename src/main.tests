@@ -48,6 +48,24 @@ test "bad input exits with 2, says where it is and prints no report" with scenar
   })
 }
 
+test "a record doesn't go on into the next log" with scenarios {
+  with_tool(() => {
+    write_file("a.log", "DIE 0 0\nCONT FAIL\n")
+    write_file("b.log", "Tester 4\nBIN 9\nDIE 1 0\n{all_pass}BIN 1\n")
+    expect run_command("--tests tests.csv a.log b.log")
+      == refusal("b.log:2: BIN outside a die's record, which runs from DIE to BIN")
+  })
+}
+
+test "every log needs a die of its own" with scenarios {
+  with_tool(() => {
+    write_file("a.log", "DIE 0 0\nCONT FAIL\nBIN 1\n")
+    write_file("b.log", "LOT A\nWAFER 2\nDie 0 0\n")
+    expect run_command("--tests tests.csv --map a.log b.log")
+      == refusal("b.log: no DIE line was found")
+  })
+}
+
 test "a bad command line exits with 2" with scenarios {
   arguments = each("good.log", "--tests tests.csv", "--tests tests.csv --pass-bin=-1 good.log")
   with_tool(() => { expect run_command(arguments).exit_code == 2 })

@@ -87,6 +87,18 @@ test "the hold bin may be the pass bin if no die would get it" with scenarios {
   })
 }
 
+test "a die that the tester didn't pass stays in its bin, whatever the hold bin" with scenarios {
+  log = "DIE 0 0\n{all_pass}BIN 1\nDIE 1 0\n{all_pass}BIN 7\nDIE 2 0\nVDD_LEAK FAIL\nBIN 9\n"
+  rows = """
+    ,,0,0,1,1,1,keep,,a.log:1
+    ,,1,0,1,7,7,hold,the tester didn't pass it,a.log:6
+    ,,2,0,1,9,4,rebin,VDD_LEAK,a.log:11
+    """
+  with_tool(() => {
+    expect run_on("--map --hold-bin {each(1, 99)} --map", log) == printed_map(1, rows)
+  })
+}
+
 test "--hold-bin needs --map, and is in the help" with scenarios {
   with_tool(() => {
     write_file("a.log", "DIE 0 0\nNEW_T FAIL\nBIN 7\n")

@@ -1,5 +1,5 @@
 // How a log's bytes become lines: line ends, byte-order marks, encodings and logs that were joined.
-import server/scenarios { CommandResult, run_command }
+import server/scenarios { CommandResult, run_command, write_file }
 import /src/main { printed_map, refusal, run_on, with_tool }
 import ./models/ignore_model { RawLine }
 import ./models/sample_logs { MapLog }
@@ -72,6 +72,17 @@ test "a log's own byte-order mark may be followed by that of a log that was join
   with_tool(() => {
     expect run_on("--map", "\u{feff}\u{feff}LOT A\rDIE 0 0\rCONT FAIL\rBIN 9")
       == printed_map(0, "A,,0,0,1,9,9,keep,CONT,a.log:2")
+  })
+}
+
+test "each log's first line may have two byte-order marks, and any other line one" with scenarios {
+  (start, allowed) = each(("", 2), ("\n", 1), ("\u{feff}\r", 1))
+  count = each(0..=3)
+  lot = if count <= allowed { "A" } else { "" }
+  with_tool(() => {
+    write_file("a.log", "{start}{"\u{feff}".repeat(count)}LOT A\nDIE 0 0\nBIN 1\n")
+    rows = run_command("--tests tests.csv --map {each("", "good.log")} a.log").stdout.lines()
+    expect rows.last() is some(row) and row.starts_with("{lot},,0,0,1,")
   })
 }
 

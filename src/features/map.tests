@@ -110,5 +110,6 @@ test "a map that can't be written exits with 3" with scenarios {
     process = start_command("--tests tests.csv --map good.log")
     process.close_output()
     expect process.wait_for_exit(1m) == 3
+    expect process.stderr().starts_with("binaudit: the map is incomplete: ")
   })
 }

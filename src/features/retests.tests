@@ -63,6 +63,22 @@ test "the tester has to have passed the standing record, and no other" with scen
   })
 }
 
+test "a log that's named twice retests its own dies, and a new lot keeps the wafer" with scenarios {
+  joined = "\u{feff}LOT A\r\nWAFER 1\r\nDIE 0 0\r\nCONT FAIL\r\nBIN 4\r\n"
+    + "\u{feff}LOT B\nDIE 0 0\n{all_pass}BIN 1\n"
+  rows = """
+    A,1,0,0,2,4,9,rebin,CONT,a.log:3
+    B,1,0,0,2,1,1,keep,,a.log:7
+    ,,0,0,1,9,9,keep,CONT,b.log:1
+    """
+  with_tool(() => {
+    write_file("a.log", joined)
+    write_file("b.log", "\u{feff}DIE 0 0\nCONT FAIL\nBIN 9\n")
+    expect run_command("--tests tests.csv --map --retests a.log b.log a.log")
+      == printed_map(1, rows)
+  })
+}
+
 test "--retests works with --pass-bin, --ignore and standard input" with scenarios {
   log = "LOT A\nWAFER 1\nDIE 0 0\nCONT FAIL\nBIN 4\n"
     + "DIE 1 0\nCONT FAIL\nfailing pins: IO3\nBIN 9\n"

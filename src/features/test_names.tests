@@ -1,6 +1,6 @@
 // Which names a test list may have, and which test a line names.
 import server/scenarios { CommandResult, run_command }
-import /src/main { refusal, run_on, with_tool }
+import /src/main { printed_map, refusal, run_on, with_tool }
 
 test "padding doesn't change which test a line names" with scenarios {
   list = "test,bin\nIDD,3\nIDD LOW,6\nPAD:OPEN,8\nWAFER ID,2\n"
@@ -38,6 +38,20 @@ test "a header that names the test WAFER ID doesn't change the wafer" with scena
   with_tool(list: "test,bin\nWAFER ID,3\n", () => {
     expect run_command("--tests tests.csv -", input: log) == CommandResult { exit_code: 1, stdout }
   })
+}
+
+test "a name may have a keyword or a result in it, but a BIN line is always one" with scenarios {
+  list = "test,bin\nFAIL SAFE,2\nBIN 2,3\nLOT ID,5\nECID_DIE,6\n"
+  log = "LOT A\nLOT ID\n"
+    + "DIE 0 0\nFAIL SAFE PASS\nBIN 2 PASS\nLOT ID PASS\nPASS ECID_DIE 3 4\nBIN 1\n"
+    + "DIE 1 0\nBIN 2 FAIL\nBIN 2\n"
+    + "DIE 2 0\nLOT ID FAIL\nFAIL SAFE FAIL\nBIN 5\n"
+  rows = """
+    A,,0,0,1,1,1,keep,,a.log:3
+    A,,1,0,1,2,3,rebin,BIN 2,a.log:9
+    A,,2,0,1,5,2,rebin,FAIL SAFE,a.log:12
+    """
+  with_tool(list, () => { expect run_on("--map", log) == printed_map(1, rows) })
 }
 
 test "a name that has no fields of its own is refused, with its line" with scenarios {
