@@ -1,8 +1,8 @@
 // Matches lines against the TEXT of an --ignore. The scanner decides which of them may be skipped.
 pub module
 
-import ./lines { first_field, without_mark }
-import ./names { is_separator, separators }
+import ./fields { cut_first, first_field, is_separator, split }
+import ./lines { without_mark }
 
 // The fields that a line has to begin with.
 pub type Prefix { fields: List<List<u8>> }
@@ -11,7 +11,7 @@ pub type Prefix { fields: List<List<u8>> }
 
 // Returns none if the text has no field.
 pub fn Prefix.parse(text: [u8]) -> Prefix? {
-  fields = without_mark(text).split_in(separators).filter(field => not field.is_empty())
+  fields = split(without_mark(text))
   if fields.is_empty() { return none }
   Prefix { fields: fields.map(field => copy field) }
 }
@@ -23,10 +23,9 @@ pub fn Prefix.matches(self, line: [u8]) -> Bool {
   for at, field in @fields {
     invariant begins_with(line, @fields) == begins_with(rest, @fields[at..])
 
-    start = rest.skip(0, separators)
-    end = start + rest[start..].find_in_or_end(separators)
-    if rest[start..end] != field { return false }
-    rest = rest[end..]
+    (first, after) = cut_first(rest)
+    if first != field { return false }
+    rest = after
   }
 
   true

@@ -3,7 +3,8 @@ part lines_spec
 
 import model { Bin, Flaw, Program, TestIndex }
 import extra/multi_search { Match }
-import ./names { Finder, is_separator, is_whole, is_whole_name, separators }
+import ./fields { first_field, is_separator }
+import ./names { Finder, is_whole_name }
 
 pub type Line =
   | lot(Text)
@@ -108,10 +109,9 @@ pub fn Vocabulary.classify(self, line: [u8]) -> Line {
   }
 
   found = @finder.find_all(line)
-  start = line.skip(0, separators)
-  if leading_keyword(line[start..]) is some(keyword) {
-    parsed = parse_after(keyword, line[start + keyword.spelling.size..])
-    if not is_in_name(start, found) { return parsed else fail keyword }
+  if leading_keyword(line) is some((keyword, rest)) {
+    parsed = parse_after(keyword, rest)
+    if not is_in_name(fields.start_of_first(line), found) { return parsed else fail keyword }
 
     // The keyword is part of a test's name. Any word can be an id, so a name such as "WAFER ID"
     // wins. But a test called "DIE X" or "BIN 2" mustn't stop records from beginning and ending.
@@ -126,8 +126,8 @@ pub fn Vocabulary.classify(self, line: [u8]) -> Line {
 pub inline fn Vocabulary.hides_die_line(self, line: [u8]) -> Bool {
   start = line.find_last('D') else return false  // Coordinates have no D in them.
   rest = line[start..].strip_prefix(Keyword.die.spelling) else return false
-  start > line.skip(0, separators)
-    and rest.skip(0, separators) > 0
+  start > fields.start_of_first(line)
+    and fields.start_of_first(rest) > 0
     and parse_after(:die, rest) is not none
     and not is_in_name(start, @finder.find_all(line))
 }
@@ -150,37 +150,35 @@ pub fn Vocabulary.may_skip(self, line: [u8], is_in_record: Bool) -> Bool {
     return reading is not :die(_, _) | :bin(_)
   }
 
-  start = line.skip(0, separators)
-  end = start + line[start..].find_in_or_end(separators)
-  not Keyword.all.any(keyword => keyword.spelling.bytes == line[start..end])
+  leading_keyword(line) is none
     and not @finder.find_all(line).any(each => @terms[each.index] is :test(_))
     and not @hides_die_line(line)
 }
 
-const keyword_initials = ascii_set("LWDB")
+const keyword_initials =
+  ascii_set_where(byte => Keyword.all.any(keyword => keyword.spelling[0] == byte))
 
-// The keyword that `rest` begins with, as a whole field.
-inline fn leading_keyword(rest: [u8]) -> Keyword? {
+// The keyword that's the line's first field, and all that follows it.
+inline fn leading_keyword(line: [u8]) -> (Keyword, [u8])? {
   // This rules out most lines, and is quicker than finding where the field ends.
-  if not keyword_initials.has(try rest.first()) { return none }
+  text = line[fields.start_of_first(line)..]
+  if not keyword_initials.has(try text.first()) { return none }
 
-  field = rest[..rest.find_in_or_end(separators)]
-  Keyword.all.first_where(each => each.spelling.bytes == field)
+  (field, rest) = fields.cut_first(text)
+  (try Keyword.all.first_where(each => each.spelling.bytes == field), rest)
 }
 
-fn is_in_name(at: Int, found: [Match]) -> Bool { found.any(name => name.start <= at < name.end) }
-
 fn parse_after(keyword: Keyword, rest: [u8]) -> Line? {
-  var fields = (try rest.utf8()).split_in(separators)
-  fields.retain(field => not field.is_empty())
-  match (keyword, fields) {
-    (:lot, [id]) => :lot(id)
-    (:wafer, [id]) => :wafer(id)
+  match (keyword, fields.split(rest)) {
+    (:lot, [id]) => :lot(try id.utf8())
+    (:wafer, [id]) => :wafer(try id.utf8())
     (:die, [x, y]) | (:die, ["X", x, "Y", y]) => :die(try x.to_int(), try y.to_int())
     (:bin, [number]) => :bin(try Bin.of(try number.to_int()))
     else => none
   }
 }
+
+fn is_in_name(at: Int, found: [Match]) -> Bool { found.any(name => name.start <= at < name.end) }
 
 inline fn Vocabulary.classify_result(self, line: [u8], found: [Match]) -> Line {
   claim @is_reading_of(result, line, found)
@@ -240,7 +238,7 @@ fn is_in_heading(line: [u8], at: Size) -> Bool {
   start = at - "Pass/".size
   end = at + "Fail".size
   text = line.slice(start, end) else return false
-  text.equals_no_case_ascii("pass/fail") and is_whole(line, start, end)
+  text.equals_no_case_ascii("pass/fail") and fields.is_whole(line, start, end)
 }
 
 const word_letters = ascii_set_where(c => c is 'A'..='Z' | 'a'..='z' | '0'..='9' | '_')

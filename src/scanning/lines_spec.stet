@@ -23,16 +23,11 @@ spec fn spells(name: Str, term: Term, program: Program) -> Bool {
   }
 }
 
-// The first run of bytes that aren't separators.
-pub spec fn first_field(line: [u8]) -> [u8] {
-  rest = line[line.find_where(byte => not is_separator(byte)) else line.size..]
-  rest[..rest.find_where(byte => is_separator(byte)) else rest.size]
-}
-
 // Whether the line's first field is all or part of a name that's there in full.
 spec fn Vocabulary.begins_with_name(self, line: [u8]) -> Bool {
   any name: Match {
-    is_whole_name(name, @finder.names, line) and name.start <= line.skip(0, separators) < name.end
+    is_whole_name(name, @finder.names, line)
+      and name.start <= fields.start_of_first(line) < name.end
   }
 }
 

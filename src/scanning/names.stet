@@ -1,25 +1,7 @@
 // Finds names in a line, in full and with the longest winning, in one pass however many there are.
 // A name is its fields, so it doesn't matter which separators it or the line has around them.
 import extra/multi_search { Match, Searcher }
-
-// What may stand beside a name. Any other byte continues it, so that VDD_LEAK isn't found in
-// VDD_LEAK.HI or VDD_LEAK[3] either.
-pub const separators = ascii_set(" \t\r\u{c},;:=|\"")
-
-// The separators as README.md lists them, apart from the set that the code uses.
-pub spec fn is_separator(byte: u8) -> Bool {
-  byte is ' ' | '\t' | '\r' | '\u{c}' | ',' | ';' | ':' | '=' | '|' | '"'
-}
-
-// Whether the match has a separator or an end of the line on each side.
-spec fn stands_alone(found: Match, line: [u8]) -> Bool {
-  (found.start == 0 or (line.get(found.start - 1) is some(before) and is_separator(before)))
-    and (found.end == line.size or (line.get(found.end) is some(after) and is_separator(after)))
-}
-
-spec fn fields_of(text: [u8]) -> [[u8]] {
-  text.split_where(byte => is_separator(byte)).filter(field => field.size > 0)
-}
+import ./fields { fields_of, is_separator, stands_alone }
 
 // Whether the match runs from the start of one field to the end of another, and those fields are
 // its name's.
@@ -29,7 +11,7 @@ pub spec fn is_whole_name(found: Match, names: [Text], line: [u8]) -> Bool {
     and not is_separator(line[found.start])
     and not is_separator(line[found.end - 1])
     and fields_of(line[found.start..found.end]) == fields_of(names[found.index].bytes)
-    and stands_alone(found, line)
+    and stands_alone(line, found.start, found.end)
 }
 
 spec fn is_within(inner: Match, outer: Match) -> Bool {
@@ -59,11 +41,6 @@ spec fn is_in_order_of_end(matches: [Match]) -> Bool {
   }
 }
 
-// The name's fields, with one space between them. Two names are the same if this is.
-pub fn plain_name(name: Str) -> Text {
-  name.split_in(separators).filter(field => not field.is_empty()).join(" ")
-}
-
 // `searcher` looks for the plain names, and `has_spaces` is whether any has several fields.
 pub type Finder { pub readonly names: List<Text>, searcher: Searcher, has_spaces: Bool }
 
@@ -73,7 +50,7 @@ pub fn Finder.new(names: [Text]) -> Finder? {
 
   // With `:longest`, a long name that's only part of a word would hide a shorter one that's whole,
   // as "IDD LOW" would hide "IDD" in "IDD LOWER".
-  plain_names = names.map(name => plain_name(name))
+  plain_names = names.map(name => fields.plain_name(name))
   needles = plain_names.map(name => name.bytes)
   searcher = try multi_search.compile(needles, :overlapping, ignore_case: false)
   Finder { names, searcher, has_spaces: plain_names.any(name => name.has(' ')) }
@@ -82,7 +59,7 @@ pub fn Finder.new(names: [Text]) -> Finder? {
 // Returns, from left to right, each whole name that isn't inside a longer whole one.
 pub fn Finder.find_all(self, line: [u8]) -> List<Match> {
   // A name matches only in full.
-  claim every found in result { stands_alone(found, line) }
+  claim every found in result { stands_alone(line, found.start, found.end) }
   claim if @is_exact_on(line) {
     every found in result { is_whole_name(found, @names, line) }
   }
@@ -105,12 +82,12 @@ pub fn Finder.find_all(self, line: [u8]) -> List<Match> {
 }
 
 fn Finder.whole_names(self, line: [u8]) -> List<Match> {
-  claim every found in result { stands_alone(found, line) }
+  claim every found in result { stands_alone(line, found.start, found.end) }
 
   // Respacing takes time, so it's only done where it could change what's found.
-  if not @has_spaces or is_single_spaced(line) { return @search(line, line, at => at) }
+  if not @has_spaces or fields.is_single_spaced(line) { return @search(line, line, at => at) }
 
-  (spaced, origins) = respace(line)
+  (spaced, origins) = fields.respace(line)
   @search(line, spaced, at => origins[at])
 }
 
@@ -118,52 +95,14 @@ fn Finder.whole_names(self, line: [u8]) -> List<Match> {
 inline fn Finder.search(self, line: [u8], text: [u8], origin: fn(Int) -> Int) -> List<Match> {
   var whole = List<Match>()
   @searcher.each_end(text, (end, index) => {
-    invariant every each in whole { stands_alone(each, line) }
+    invariant every each in whole { stands_alone(line, each.start, each.end) }
 
     start = end - @searcher.needle_size(index)
     found = Match { start: origin(start), end: origin(end - 1) + 1, index }
-    if is_whole(line, found.start, found.end) { whole.push(found) }
+    if fields.is_whole(line, found.start, found.end) { whole.push(found) }
   })
 
   whole
-}
-
-const other_separators = ascii_set_where(byte => byte != ' ' and separators.has(byte))
-
-fn is_single_spaced(line: [u8]) -> Bool {
-  rest = line[line.skip(0, separators)..]
-  rest.find_in(other_separators) is none and not rest.contains("  ")
-}
-
-// Each byte, with a space for every separator. It's quicker to look that up than to test for one.
-const spaced_bytes: List<u8> =
-  List.filled_by(256, byte => if separators.has(u8(byte)) { ' ' } else { u8(byte) })
-
-// The line with one space in place of the separators after each field, and where in the line each
-// of those bytes is from.
-fn respace(line: [u8]) -> (List<u8>, List<Int>) {
-  var spaced = List.filled(line.size, u8(0)), origins = List.filled(line.size, 0)
-  var size: Size = 0, follows_field = false
-  for at, byte in line {
-    // A byte that isn't kept is written too, and then overwritten, which is quicker than a branch.
-    spaced[size] = spaced_bytes[byte]
-    origins[size] = at
-    is_in_field = spaced_bytes[byte] != ' '
-    size += if is_in_field or follows_field { 1 } else { 0 }
-    follows_field = is_in_field
-  }
-
-  spaced.truncate(size)
-  origins.truncate(size)
-  (spaced, origins)
-}
-
-// Whether that part of the line is made of whole fields.
-pub fn is_whole(line: [u8], start: Int, end: Int) -> Bool {
-  claim result == stands_alone(Match { start, end, index: 0 }, line)
-
-  (start == 0 or separators.has(line[start - 1]))
-    and (end == line.size or separators.has(line[end]))
 }
 
 // Most lines have no match inside another, and it's quicker to see that than to copy them all.

@@ -3,8 +3,8 @@ pub module
 
 import csv
 import model { Bin, Test }
+import ./fields { plain_name }
 import ./lines { is_reserved }
-import ./names { plain_name }
 
 pub data BadTestList { line: Size, message: Text }
 
