@@ -77,64 +77,78 @@ pub fn Scanner.add_line(edit self, bytes: [u8]) fails BadLog {
     every byte in bytes { byte != 0 }
   }
 
-  // A line that's skipped only counts in the line numbers.
-  spec is_skipped = (old @ignored).any(prefix => prefix.matches(without_mark(bytes)))
-    and (old @vocabulary).may_skip(without_mark(bytes), is_in_record(old @entries))
-  claim if is_skipped and not bytes.has(0) { succeeds and @entries == old @entries }
+  spec text = without_mark(bytes)
+  spec was_in_record = is_in_record(old @entries)
+  spec joins_records = was_in_record and (old @vocabulary).hides_die_line(text)
+  spec is_skipped = (old @ignored).any(prefix => prefix.matches(text))
+    and (old @vocabulary).may_skip(text, was_in_record)
 
-  // Any other is refused only if it has a NUL byte, is malformed, needs a record and has none, or
-  // joins two records.
-  claim if not is_skipped and @vocabulary.classify(without_mark(bytes)) returns line {
-    if bytes.has(0) {
-      fails
-    } else if needs_record(line) and not is_in_record(old @entries) {
-      fails
-    } else if is_in_record(old @entries) and @vocabulary.hides_die_line(without_mark(bytes)) {
-      fails
-    } else {
-      succeeds and @entries == old @entries + [Entry { line, location: @log.location }]
-    }
+  // Otherwise a line is refused only if it isn't skipped, and is malformed, joins two records, or
+  // needs a record and has none.
+  spec is_readable = (old @vocabulary).classify(text) returns line
+    and not joins_records
+    and (was_in_record or not needs_record(line))
+  claim if not bytes.has(0) { succeeds == (is_skipped or is_readable) }
+
+  // A line that's skipped only counts in the line numbers. Any other is entered as it's read.
+  claim if succeeds and is_skipped { @entries == old @entries }
+  claim if succeeds and not is_skipped and @vocabulary.classify(text) returns line {
+    @entries == old @entries + [Entry { line, location: @log.location }]
   }
-
-  claim if not is_skipped and @vocabulary.classify(without_mark(bytes)) fails _ { fails }
 
   // The harms to rule out: --ignore hides a DIE line, a BIN line, the end of a record or a listed
   // test's failure in it, or lets one record run into the next.
-  claim if succeeds and @vocabulary.classify(without_mark(bytes)) returns line {
+  claim if succeeds and @vocabulary.classify(text) returns line {
     if line is :die(_, _) | :bin(_)
-        or (is_in_record(old @entries) and line is :failure(_) | :lot(_) | :wafer(_)) {
+        or (was_in_record and line is :failure(_) | :lot(_) | :wafer(_)) {
       @entries == old @entries + [Entry { line, location: @log.location }]
     }
   }
 
-  claim if is_in_record(old @entries) and @vocabulary.hides_die_line(without_mark(bytes)) { fails }
+  claim if joins_records { fails }
 
   @log.location.line += 1
   if bytes.has(0) {
-    fail BadLog {
-      line: @log.location.line,
-      message: "the line has a NUL byte (if the log is in UTF-16, convert it to UTF-8)",
-    }
+    fail @refusal("the line has a NUL byte (if the log is in UTF-16, convert it to UTF-8)")
   }
 
-  if @ignored.any(prefix => prefix.matches(without_mark(bytes)))
-      and @vocabulary.may_skip(without_mark(bytes), @log.open is not none) {
-    return
+  unmarked = without_mark(bytes)
+  if not @skips(unmarked) { @enter(@read(unmarked)) }
+}
+
+fn Scanner.refusal(self, message: Str) -> BadLog { BadLog { line: @log.location.line, message } }
+
+fn Scanner.skips(self, text: [u8]) -> Bool {
+  @ignored.any(prefix => prefix.matches(text)) and @vocabulary.may_skip(text, @log.open is not none)
+}
+
+const outside_a_die = "outside a die's record, which runs from DIE to BIN"
+
+// What the line says, unless it's malformed or can't stand at this point in the log.
+fn Scanner.read(self, text: [u8]) -> Line fails BadLog {
+  line = @vocabulary.classify(text) catch keyword { fail @refusal(keyword.expected) }
+  if @log.open is not none {
+    // Calling the open die unchecked wouldn't do, since the hidden one would still go unaudited.
+    if @vocabulary.hides_die_line(text) {
+      fail @refusal("the line ends with a DIE line, so two records may have run together")
+    }
+  } else if line is :bin(_) {
+    fail @refusal("BIN {outside_a_die}")  // --ignore never skips one, so it isn't suggested.
+  } else if line is :failure(_) | :unclear(_, true) {
+    fail @refusal("FAIL {outside_a_die} (if the line is harmless, skip it with --ignore)")
   }
+
+  line
+}
+
+// Begins a record, adds to it or ends it, as the line says.
+fn Scanner.enter(edit self, line: Line) {
+  proved require if needs_record(line) { is_in_record(@entries) }
+  claim identical(@vocabulary, old @vocabulary) and identical(@ignored, old @ignored)
+  claim @log.location == old @log.location
+  claim @entries == old @entries + [Entry { line, location: @log.location }]
 
   here = @log.location
-  line = @vocabulary.classify(without_mark(bytes)) catch keyword {
-    fail BadLog { line: here.line, message: keyword.expected }
-  }
-
-  // Calling the open die unchecked wouldn't do, since the hidden one would still go unaudited.
-  if @log.open is not none and @vocabulary.hides_die_line(without_mark(bytes)) {
-    fail BadLog {
-      line: here.line,
-      message: "the line ends with a DIE line, so two records may have run together",
-    }
-  }
-
   match line {
     :lot(id) => {
       close_die(edit @log.open, edit @records, @checklist, none)
@@ -150,24 +164,14 @@ pub fn Scanner.add_line(edit self, bytes: [u8]) fails BadLog {
       @log.has_dies = true
       @checklist.clear()
     }
-    :bin(bin) => {
-      if @log.open is none { fail stray_bin(here) }
-      close_die(edit @log.open, edit @records, @checklist, bin)
-    }
-    :pass(test) => if edit @log.open is some(open) {
+    :bin(bin) => close_die(edit @log.open, edit @records, @checklist, bin)
+    :pass(test) | :failure(test) => if edit @log.open is some(open) {
+      if line is :failure(_) { open.failures.push(test) }
       open.results = proof_only(open.results + [test])
       @checklist.tick(test)
     }
-    :failure(test) => {
-      edit open = @log.open else fail stray_failure(here)
-      open.failures.push(test)
-      open.results = proof_only(open.results + [test])
-      @checklist.tick(test)
-    }
-    :unclear(flaw, says_fail) => if edit @log.open is some(open) {
-      if open.first_flaw is none { open.first_flaw = (flaw, here) }
-    } else if says_fail {
-      fail stray_failure(here)
+    :unclear(flaw, _) => if edit @log.open is some(open) and open.first_flaw is none {
+      open.first_flaw = (flaw, here)
     }
     :other => {}
   }
@@ -230,18 +234,4 @@ fn close_die(
   }
 
   records.push(Record { die, location, outcome })
-}
-
-const outside_a_die = "outside a die's record, which runs from DIE to BIN"
-
-// --ignore never skips a BIN line, so only the error for a FAIL suggests it.
-fn stray_bin(location: Location) -> BadLog {
-  BadLog { line: location.line, message: "BIN {outside_a_die}" }
-}
-
-fn stray_failure(location: Location) -> BadLog {
-  BadLog {
-    line: location.line,
-    message: "FAIL {outside_a_die} (if the line is harmless, skip it with --ignore)",
-  }
 }
