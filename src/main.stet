@@ -60,11 +60,6 @@ fn read_program(options: Options) -> Program {
 // `io.Reader.each_line` wouldn't end a line at a lone carriage return.
 fn each_line<E>(log: cli.FileOrDash, handle: fn([u8]) fails E) {
   var input = io.reader_or_stdin(log.path()), splitter = Splitter.new()
-
-  // This is the file's own byte-order mark. The scanner drops that of a log that was joined to it.
-  mark = "\u{feff}"
-  if input.fill(mark.size) > 0 and input.buffered().starts_with(mark) { input.skip(mark.size) }
-
   while input.fill(1) > 0 {
     splitter.add(input.buffered(), handle)
     input.skip(input.buffered().size)

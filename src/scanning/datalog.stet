@@ -5,8 +5,9 @@ part datalog_spec, proofs/datalog
 
 import model { Bin, Die, Flaw, Location, Outcome, Program, Record, TestIndex }
 import ./checklist { Checklist }
+import ./fields { without_mark }
 import ./ignore { Prefix }
-import ./lines { Vocabulary, without_mark }
+import ./lines { Vocabulary }
 
 // A log that can't be audited at all. A problem with just one die is a `Flaw` in its record.
 pub data BadLog { line: Size?, message: Text }
@@ -77,7 +78,7 @@ pub fn Scanner.add_line(edit self, bytes: [u8]) fails BadLog {
     every byte in bytes { byte != 0 }
   }
 
-  spec text = without_mark(bytes)
+  spec text = without_marks(bytes, is_first_line: old @log.location.line == 0)
   spec was_in_record = is_in_record(old @entries)
   spec joins_records = was_in_record and (old @vocabulary).hides_die_line(text)
   spec is_skipped = (old @ignored).any(prefix => prefix.matches(text))
@@ -112,8 +113,14 @@ pub fn Scanner.add_line(edit self, bytes: [u8]) fails BadLog {
     fail @refusal("the line has a NUL byte (if the log is in UTF-16, convert it to UTF-8)")
   }
 
-  unmarked = without_mark(bytes)
+  unmarked = without_marks(bytes, is_first_line: @log.location.line == 1)
   if not @skips(unmarked) { @enter(@read(unmarked)) }
+}
+
+// Logs that were joined into one file can have a byte-order mark where each of them began, and the
+// file can have its own before that.
+fn without_marks(line: [u8], is_first_line: Bool) -> [u8] {
+  without_mark(if is_first_line { without_mark(line) } else { line })
 }
 
 fn Scanner.refusal(self, message: Str) -> BadLog { BadLog { line: @log.location.line, message } }

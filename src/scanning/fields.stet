@@ -5,6 +5,9 @@ part fields_spec
 // Any other byte continues a field, so that VDD_LEAK isn't found in VDD_LEAK.HI or VDD_LEAK[3].
 const separators = ascii_set(" \t\r\u{c},;:=|\"")
 
+// Drops a byte-order mark, which would otherwise be taken for part of the first field.
+pub fn without_mark(text: [u8]) -> [u8] { text.strip_prefix("\u{feff}") else text }
+
 pub fn split(text: [u8]) -> List<[u8]> {
   var fields = text.split_in(separators)
   fields.retain(field => not field.is_empty())

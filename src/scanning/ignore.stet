@@ -1,8 +1,7 @@
 // Matches lines against the TEXT of an --ignore. The scanner decides which of them may be skipped.
 pub module
 
-import ./fields { cut_first, first_field, is_separator, split }
-import ./lines { without_mark }
+import ./fields { cut_first, first_field, is_separator, split, without_mark }
 
 // The fields that a line has to begin with.
 pub type Prefix { fields: List<List<u8>> }

@@ -41,9 +41,6 @@ pub fn is_reserved(word: Str) -> Bool {
     or result_words.any(((spelling, _)) => spelling == word)
 }
 
-// Logs that were joined into one file can have a byte-order mark where each of them began.
-pub fn without_mark(line: [u8]) -> [u8] { line.strip_prefix("\u{feff}") else line }
-
 // Results and test names are found in one search, so that a test called "FAIL SAFE" wins over the
 // result inside it. `terms` has the meaning of each of the finder's names.
 pub type Vocabulary { finder: Finder, terms: List<Term> }
