@@ -125,14 +125,14 @@ fn without_marks(line: [u8], is_first_line: Bool) -> [u8] {
 
 fn Scanner.refusal(self, message: Str) -> BadLog { BadLog { line: @log.location.line, message } }
 
-fn Scanner.skips(self, text: [u8]) -> Bool {
+inline fn Scanner.skips(self, text: [u8]) -> Bool {
   @ignored.any(prefix => prefix.matches(text)) and @vocabulary.may_skip(text, @log.open is not none)
 }
 
 const outside_a_die = "outside a die's record, which runs from DIE to BIN"
 
 // What the line says, unless it's malformed or can't stand at this point in the log.
-fn Scanner.read(self, text: [u8]) -> Line fails BadLog {
+inline fn Scanner.read(self, text: [u8]) -> Line fails BadLog {
   line = @vocabulary.classify(text) catch keyword { fail @refusal(keyword.expected) }
   if @log.open is not none {
     // Calling the open die unchecked wouldn't do, since the hidden one would still go unaudited.
@@ -149,7 +149,7 @@ fn Scanner.read(self, text: [u8]) -> Line fails BadLog {
 }
 
 // Begins a record, adds to it or ends it, as the line says.
-fn Scanner.enter(edit self, line: Line) {
+inline fn Scanner.enter(edit self, line: Line) {
   proved require if needs_record(line) { is_in_record(@entries) }
   claim identical(@vocabulary, old @vocabulary) and identical(@ignored, old @ignored)
   claim @log.location == old @log.location
