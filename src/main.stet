@@ -94,95 +94,85 @@ fn read_records(options: Options, program: Program) -> List<Record> {
 
 fn log_names(options: Options) -> List<Text> { options.logs.map(log => "{log.text()}") }
 
-fn print_report(options: Options) -> u8 {
-  // What's written is the report on the records that were read.
-  claim before io.write_stdout(text) {
-    last read_program returned program
-      and last read_records returned records
-      and text
-        == report.tabulate(program, audit.verdicts(program, records), log_names(options))
-          .render().bytes
-  }
+// The report or the map, ready to be written. `name` is what an error calls it.
+data Answer { name: Text, text: Text, has_findings: Bool }
 
-  // Once it's written, the exit code is 0 if every record is clean, and 1 if any isn't.
-  claim if succeeds { (result == 3) == io.write_stdout failed _ }
-  claim if succeeds and result != 3 {
-    io.write_stdout.calls.size == 1
-      and last read_program returned program
-      and last read_records returned records
-      and result
-        == if every record in records { audit.is_clean(record, program, records) } { 0 } else { 1 }
-  }
+fn report_on(take records: List<Record>, program: Program, options: Options) -> Answer {
+  claim result.text
+    == report.tabulate(program, audit.verdicts(program, old records), log_names(options)).render()
+  claim result.has_findings
+    == not every record in old records { audit.is_clean(record, program, old records) }
 
-  program = read_program(options)
-  verdicts = audit.verdicts(program, read_records(options, program))
+  verdicts = audit.verdicts(program, records)
+  drop(records)  // A large lot needs the memory for the text.
   findings = report.tabulate(program, verdicts, log_names(options))
-  exit_code = if findings.row_count() == 0 { exit_clean } else { exit_findings }
-  io.write_stdout(findings.render()) catch e {
-    return report_error(exit_output_lost, "the report is incomplete: {e.unquoted()}")
-  }
-
-  exit_code
+  has_findings = findings.row_count() > 0
+  Answer { name: "report", text: findings.render(), has_findings }
 }
 
-fn print_map(options: Options) -> u8 {
-  // What's written is the map of the records that were read.
-  claim before io.write_stdout(text) {
-    last read_program returned program
-      and last read_records returned records
-      and text
-        == map_csv.render(
-          map_csv.tabulate(
-            program,
-            bin_map.rows(program, records, options.retests),
-            log_names(options),
-            options.hold_bin,
-          )
-        ).bytes
+fn map_of(take records: List<Record>, program: Program, options: Options) -> Answer {
+  spec dies = bin_map.rows(program, old records, options.retests)
+  spec table = map_csv.tabulate(program, dies, log_names(options), options.hold_bin)
+  claim if succeeds { result.text == map_csv.render(table) }
+  claim if succeeds {
+    result.has_findings == not every _, die in dies { die.ruling is :keep(_, _) }
   }
 
   // The harm to rule out: a held die is parked in the pass bin, and is shipped as good.
-  claim before io.write_stdout(_) {
-    last read_program returned program
-      and last map_csv.tabulate returned written
-      and every row in written { not map_csv.is_held_in(row, program.pass_bin) }
+  claim if succeeds {
+    every row in table { not map_csv.is_held_in(row, program.pass_bin) }
   }
 
-  // Once it's written, the exit code is 0 if every die keeps its bin, and 1 if any doesn't.
-  claim if succeeds { (result == 3) == io.write_stdout failed _ }
-  claim if succeeds and result != 3 {
-    io.write_stdout.calls.size == 1
-      and last bin_map.rows returned written
-      and result == if every _, row in written { row.ruling is :keep(_, _) } { 0 } else { 1 }
-  }
-
-  program = read_program(options)
-  rows = bin_map.rows(program, read_records(options, program), options.retests)
+  rows = bin_map.rows(program, records, options.retests)
+  drop(records)  // A large lot needs the memory for the text.
   if bin_map.holds_in_pass_bin(rows, program, options.hold_bin) {
     fail BadInput { message: "--hold-bin is the pass bin, so a held die would be sorted as good" }
   }
 
-  exit_code = if rows.all((_, row) => row.ruling is :keep(_, _)) {
-    exit_clean
-  } else {
-    exit_findings
-  }
-
+  has_findings = rows.any((_, row) => row.ruling is not :keep(_, _))
   cells = map_csv.tabulate(program, rows, log_names(options), options.hold_bin)
-  io.write_stdout(map_csv.render(cells)) catch e {
-    return report_error(exit_output_lost, "the map is incomplete: {e.unquoted()}")
+  Answer { name: "map", text: map_csv.render(cells), has_findings }
+}
+
+fn answer_to(options: Options) -> Answer {
+  // It's the map of the records that were read, or else the report on them.
+  claim if succeeds {
+    last read_program returned program
+      and last read_records returned records
+      and if options.map {
+        map_of(records, program, options) returned result
+      } else {
+        report_on(records, program, options) returned result
+      }
   }
 
-  exit_code
+  program = read_program(options)
+  records = read_records(options, program)
+  if options.map { return map_of(records, program, options) }
+  report_on(records, program, options)
 }
 
 fn run(options: Options) -> u8 {
-  // Just one of the two is printed, and the exit code is its own.
-  claim never uses Stdout except [print_map, print_report]
-  claim if options.map { print_report never called } else { print_map never called }
-  claim if succeeds { print_map returned result or print_report returned result }
+  // That answer is all that's written.
+  claim never uses Stdout except [io.write_stdout]
+  claim before io.write_stdout(text) {
+    last answer_to(options) returned answer and text == answer.text.bytes
+  }
 
-  if options.map { print_map(options) } else { print_report(options) }
+  // Once it's written, the exit code is 1 if it has findings, and 0 if it has none.
+  claim if succeeds { (result == 3) == io.write_stdout failed _ }
+  claim if succeeds and result != 3 {
+    io.write_stdout.calls.size == 1
+      and last answer_to(options) returned answer
+      and result == if answer.has_findings { 1 } else { 0 }
+  }
+
+  answer = answer_to(options)
+  io.write_stdout(answer.text) catch e {
+    return report_error(exit_output_lost, "the {answer.name} is incomplete: {e.unquoted()}")
+  }
+
+  if answer.has_findings { exit_findings } else { exit_clean }
 }
 
 fn report_error(exit_code: u8, message: Str) -> u8 {
