@@ -5,9 +5,7 @@ part map_csv_spec
 
 import model { Bin, Die, Program }
 import ./bin_map { Row, final_bin }
-import ./report { describe, describe_all, place }
-
-type Cells = List<Text>
+import ./cells { Cells, describe, describe_all, place }
 
 // `log_names` has a name for each log that a row's locations refer to.
 pub fn tabulate(

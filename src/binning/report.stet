@@ -3,17 +3,16 @@ pub module
 
 part report_spec
 
-import model { Die, Location, Program, TestIndex }
+import model { Die, Program, TestIndex }
 import unicode { Align }
 import ./audit { Verdict }
-
-type Row = List<Text>
+import ./cells { Cells, describe, describe_all, place }
 
 // The rows of each section, and the number of dies that need none.
 pub type Report {
-  pub readonly misbinned: List<Row> = [],
-  pub readonly duplicates: List<Row> = [],
-  pub readonly unchecked: List<Row> = [],
+  pub readonly misbinned: List<Cells> = [],
+  pub readonly duplicates: List<Cells> = [],
+  pub readonly unchecked: List<Cells> = [],
   pub readonly correct: Size = 0,
 }
 
@@ -36,9 +35,9 @@ pub fn tabulate(program: Program, verdicts: Map<Die, Verdict>, log_names: [Text]
 
     match verdict {
       :correct => report.correct += 1
-      :misbinned(_, _, _) => report.misbinned.push(row(die, verdict, program, log_names))
-      :duplicate(_) => report.duplicates.push(row(die, verdict, program, log_names))
-      :unchecked(_, _) => report.unchecked.push(row(die, verdict, program, log_names))
+      :misbinned(_, _, _) => report.misbinned.push(cells_for(die, verdict, program, log_names))
+      :duplicate(_) => report.duplicates.push(cells_for(die, verdict, program, log_names))
+      :unchecked(_, _) => report.unchecked.push(cells_for(die, verdict, program, log_names))
     }
   }
 
@@ -47,7 +46,7 @@ pub fn tabulate(program: Program, verdicts: Map<Die, Verdict>, log_names: [Text]
 
 pub fn Report.row_count(self) -> Int { @misbinned.size + @duplicates.size + @unchecked.size }
 
-const misbinned_headings: Row = ["Logged bin", "Correct bin", "Deciding test", "Where"]
+const misbinned_headings: Cells = ["Logged bin", "Correct bin", "Deciding test", "Where"]
 
 pub fn Report.render(take self) -> Text {
   // The rows are printed under their own titles, and the counts are theirs.
@@ -73,19 +72,11 @@ fn Report.summary(self) -> Text {
     + "{@unchecked.size.with_commas()} unchecked\n"
 }
 
-internal fn describe(location: Location, log_names: [Text]) -> Text {
-  "{log_names[location.log]}:{location.line}"
-}
+fn cells_for(die: Die, verdict: Verdict, program: Program, log_names: [Text]) -> Cells {
+  claim are_cells_for(result, die, verdict, program, log_names)
 
-internal fn describe_all(locations: [Location], log_names: [Text]) -> Text {
-  locations.map(each => describe(each, log_names)).join(", ")
-}
-
-fn row(die: Die, verdict: Verdict, program: Program, log_names: [Text]) -> Row {
-  claim is_row_for(result, die, verdict, program, log_names)
-
-  start: Row = [or_dash(die.lot), or_dash(die.wafer), "{die.x}", "{die.y}"]
-  details: Row = match verdict {
+  start: Cells = [or_dash(die.lot), or_dash(die.wafer), "{die.x}", "{die.y}"]
+  details: Cells = match verdict {
     :correct => []
     :misbinned(logged_bin, derived, location) => {
       decided_by = derived.deciding_test.map(index => program.tests[index].name) else "(no failure)"
@@ -103,7 +94,7 @@ fn or_dash(id: Str) -> Text {
 }
 
 // A section with no rows is left out.
-fn section(title: Str, take detail_headings: List<Text>, take rows: List<Row>) -> Text {
+fn section(title: Str, take detail_headings: List<Text>, take rows: List<Cells>) -> Text {
   claim if (old rows).is_empty() {
     result == ""
   } else {
@@ -114,7 +105,7 @@ fn section(title: Str, take detail_headings: List<Text>, take rows: List<Row>) -
 
   if rows.is_empty() { return "" }
 
-  die_headings: Row = ["Lot", "Wafer", "X", "Y"]
+  die_headings: Cells = ["Lot", "Wafer", "X", "Y"]
   alignments: [Align] = [:left, :left, :right, :right]
   rows.insert(0, die_headings + detail_headings)
   "{title}\n{unicode.format_table(rows, alignments)}\n"

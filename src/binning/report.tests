@@ -1,4 +1,4 @@
-import model { Test }
+import model { Location, Test }
 import ./first_fail { Derived }
 
 fn render_all(verdicts: List<(Die, Verdict)>) -> Text {

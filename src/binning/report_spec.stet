@@ -29,17 +29,18 @@ pub spec fn Report.is_report_on(
 }
 
 spec fn are_rows_for(
-  rows: [Row],
+  rows: [Cells],
   dies: [MapEntry<Die, Verdict>],
   program: Program,
   log_names: [Text],
 ) -> Bool {
-  rows.size == dies.size
-    and every at, die in dies { is_row_for(rows[at], die.key, die.value, program, log_names) }
+  rows.size == dies.size and every at, die in dies {
+    are_cells_for(rows[at], die.key, die.value, program, log_names)
+  }
 }
 
-spec fn is_row_for(
-  cells: Row,
+spec fn are_cells_for(
+  cells: Cells,
   die: Die,
   verdict: Verdict,
   program: Program,
@@ -72,11 +73,6 @@ spec fn shows_id(cell: Str, id: Str) -> Bool {
 spec fn shows_test(cell: Str, deciding_test: TestIndex?, program: Program) -> Bool {
   index = deciding_test else return cell == "(no failure)"
   program.tests.get(index) is some(test) and cell == test.name
-}
-
-internal spec fn place(location: Location, log_names: [Text]) -> [u8] {
-  name = log_names.get(location.log) else return []
-  name.bytes + ":".bytes + signed_decimal(location.line)
 }
 
 spec fn summary_of(report: Report) -> [u8] {
