@@ -6,10 +6,13 @@ part bin_map_spec
 import model { Bin, Die, Flaw, Location, Program, Record, TestIndex }
 import ./first_fail { Derived, derive, is_first_fail }
 
-// The last four hold the die.
 pub type Ruling =
   | keep(derived: Derived, location: Location)
   | rebin(derived: Derived, location: Location)
+  | hold(Hold)
+
+// Why a die is held.
+pub type Hold =
   | duplicate(locations: List<Location>)
   | unchecked(flaw: Flaw, location: Location)
   | no_result(test: TestIndex, location: Location)
@@ -27,19 +30,11 @@ pub fn rows(program: Program, records: [Record], retests: Bool) -> Map<Die, Row>
     is_row_for(row, die, records.filter(record => record.die == die), program, retests)
   }
 
-  // The harm to rule out: a die is shipped as good, though its last record doesn't show that it is.
+  // The harm to rule out: a die is shipped as good, though its last record doesn't show that it is,
+  // or the tester rejected it. No log shows every reason for a reject.
   claim every die, row in result {
     if gives_pass_bin(row, program) {
       records.filter(record => record.die == die).last() is some(last) and is_good(last, program)
-    }
-  }
-
-  // Nor is one that the tester rejected, since no log shows every reason for a reject.
-  claim every die, row in result {
-    if gives_pass_bin(row, program) {
-      records.filter(record => record.die == die).last() is some(last)
-        and last.outcome is :complete(_, logged_bin, _)
-        and logged_bin == program.pass_bin
     }
   }
 
@@ -63,7 +58,7 @@ fn row_for(die: Die, group: [Record], program: Program, retests: Bool) -> Row {
 
   record = standing_record(die, group, retests) else {
     locations = group.map(each => each.location)
-    return Row { records: group.size, logged_bin: none, ruling: :duplicate(locations) }
+    return Row { records: group.size, logged_bin: none, ruling: :hold(:duplicate(locations)) }
   }
 
   logged_bin: Bin? = match record.outcome {
@@ -78,17 +73,17 @@ fn rule_on(program: Program, record: Record) -> Ruling {
   claim is_ruling_on(result, program, record)
 
   match record.outcome {
-    :flawed(flaw, location, _) => :unchecked(flaw, location)
+    :flawed(flaw, location, _) => :hold(:unchecked(flaw, location))
     :complete(failures, logged_bin, covered) => {
       derived = derive(program, failures)
 
       // This goes by the bin and not by the failures, since a test's fail bin may be the pass bin.
       if derived.bin == program.pass_bin and covered < program.tests.size {
-        :no_result(covered, record.location)
+        :hold(:no_result(covered, record.location))
       } else if derived.bin == logged_bin {
         :keep(derived, record.location)
       } else if derived.bin == program.pass_bin {
-        :not_passed(record.location)
+        :hold(:not_passed(record.location))
       } else {
         :rebin(derived, record.location)
       }
@@ -98,17 +93,20 @@ fn rule_on(program: Program, record: Record) -> Ruling {
 
 // The bin that the map gives the row's die. A held die only gets one if there's a `hold_bin`.
 pub fn final_bin(row: Row, program: Program, hold_bin: Bin?) -> Bin? {
-  if row.ruling is :keep(derived, _) | :rebin(derived, _) { return derived.bin }
-  if hold_bin is none { return none }
+  match row.ruling {
+    :keep(derived, _) | :rebin(derived, _) => derived.bin
+    :hold(_) => parking_bin(row.logged_bin, program, try hold_bin)
+  }
+}
 
-  // A held die can't stay in the pass bin, where it would be sorted as good.
-  if row.logged_bin is some(logged) and logged != program.pass_bin { logged } else { hold_bin }
+// A held die stays in its logged bin, but never in the pass bin, where it would be sorted as good.
+fn parking_bin(logged_bin: Bin?, program: Program, hold_bin: Bin) -> Bin {
+  if logged_bin is some(logged) and logged != program.pass_bin { logged } else { hold_bin }
 }
 
 // Whether a held die would get the pass bin, which can only happen if `hold_bin` is that bin.
 pub fn holds_in_pass_bin(by_die: Map<Die, Row>, program: Program, hold_bin: Bin?) -> Bool {
   hold_bin == program.pass_bin and by_die.any((_, row) => {
-    row.ruling is not :keep(_, _) | :rebin(_, _)
-      and final_bin(row, program, hold_bin) == program.pass_bin
+    row.ruling is :hold(_) and final_bin(row, program, hold_bin) == program.pass_bin
   })
 }

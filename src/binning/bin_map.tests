@@ -31,16 +31,16 @@ test "a die keeps its bin only if that's the correct one" {
 }
 
 test "a die is never moved into the pass bin, even by a failure" {
-  expect ruling_on(each(:complete([], 6, 3), :complete([2, 1], 6, 3))) == :not_passed(at(0))
+  expect ruling_on(each(:complete([], 6, 3), :complete([2, 1], 6, 3))) == :hold(:not_passed(at(0)))
 }
 
 test "the pass bin needs a result for every test, whatever bin was logged" {
   covered = each(0..3)
-  expect ruling_on(:complete([], each(1, 6), covered)) == :no_result(covered, at(0))
+  expect ruling_on(:complete([], each(1, 6), covered)) == :hold(:no_result(covered, at(0)))
 }
 
 test "a failure into the pass bin needs every result too" {
-  expect ruling_on(:complete([1], 1, 2)) == :no_result(2, at(0))
+  expect ruling_on(:complete([1], 1, 2)) == :hold(:no_result(2, at(0)))
   expect ruling_on(:complete([1], 1, 3)) == :keep(Derived { bin: 1, deciding_test: 1 }, at(0))
 }
 
@@ -50,7 +50,7 @@ test "any other bin needs no other results" {
 
 test "a die with a flawed record is held, and its logged bin is shown" {
   expect rows_for([(origin, :flawed(:unknown_test, at(7), 4))])
-    == [Row { records: 1, logged_bin: 4, ruling: :unchecked(:unknown_test, at(7)) }]
+    == [Row { records: 1, logged_bin: 4, ruling: :hold(:unchecked(:unknown_test, at(7))) }]
 }
 
 test "a die with several records is held, in the place where it was first logged" {
@@ -60,7 +60,7 @@ test "a die with several records is held, in the place where it was first logged
     (origin, :complete([], 1, 3)),
   ])
     == [
-      Row { records: 2, logged_bin: none, ruling: :duplicate([at(0), at(2)]) },
+      Row { records: 2, logged_bin: none, ruling: :hold(:duplicate([at(0), at(2)])) },
       Row { records: 1, logged_bin: 1, ruling: :keep(passed, at(1)) },
     ]
 }
@@ -88,7 +88,7 @@ test "a die without both ids is a duplicate, even with retests" {
     Die { ..origin, lot: "", wafer: "" },
   )
   expect rows_for([(die, :complete([0], 9, 1)), (die, :complete([], 1, 3))], retests: true)
-    == [Row { records: 2, logged_bin: none, ruling: :duplicate([at(0), at(1)]) }]
+    == [Row { records: 2, logged_bin: none, ruling: :hold(:duplicate([at(0), at(1)])) }]
 }
 
 fn bin_for(outcome: Outcome, hold_bin: Bin?) -> Bin? {

@@ -6,7 +6,7 @@ spec fn is_row_for(row: Row, die: Die, group: [Record], program: Program, retest
   if row.records != group.size { return false }
   if group.size == 0 or (group.size > 1 and (not retests or die.lot == "" or die.wafer == "")) {
     return row.logged_bin is none
-      and row.ruling is :duplicate(locations)
+      and row.ruling is :hold(:duplicate(locations))
       and locations == group.map(record => record.location)
   }
 
@@ -24,7 +24,7 @@ spec fn shows_logged_bin(row: Row, record: Record) -> Bool {
 // Whether `ruling` is right for a die whose standing record is this one.
 spec fn is_ruling_on(ruling: Ruling, program: Program, record: Record) -> Bool {
   match record.outcome {
-    :flawed(flaw, location, _) => ruling == :unchecked(flaw, location)
+    :flawed(flaw, location, _) => ruling == :hold(:unchecked(flaw, location))
     :complete(failures, logged_bin, covered) => {
       earns_pass_bin = is_first_fail(
         Derived { bin: program.pass_bin, deciding_test: failures.min() },
@@ -32,11 +32,11 @@ spec fn is_ruling_on(ruling: Ruling, program: Program, record: Record) -> Bool {
         failures,
       )
       if earns_pass_bin and covered < program.tests.size {
-        return ruling == :no_result(covered, record.location)
+        return ruling == :hold(:no_result(covered, record.location))
       }
 
       if earns_pass_bin and logged_bin != program.pass_bin {
-        return ruling == :not_passed(record.location)
+        return ruling == :hold(:not_passed(record.location))
       }
 
       (:keep(derived, location) | :rebin(derived, location)) = ruling else return false
@@ -51,10 +51,11 @@ spec fn gives_pass_bin(row: Row, program: Program) -> Bool {
   row.ruling is :keep(derived, _) | :rebin(derived, _) and derived.bin == program.pass_bin
 }
 
-// Whether the record is whole, has no flaw and has a result for every test. It mustn't have failed
-// any either, unless the program has a test that can fail into the pass bin.
+// Whether the record was logged in the pass bin, is whole, has no flaw and has a result for every
+// test. It mustn't have failed any either, unless a test can fail into the pass bin.
 spec fn is_good(record: Record, program: Program) -> Bool {
-  record.outcome is :complete(failures, _, covered)
+  record.outcome is :complete(failures, logged_bin, covered)
+    and logged_bin == program.pass_bin
     and covered >= program.tests.size
     and (failures.is_empty() or program.tests.any(test => test.fail_bin == program.pass_bin))
 }

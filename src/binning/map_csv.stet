@@ -4,8 +4,9 @@ pub module
 part map_csv_spec
 
 import model { Bin, Die, Program }
-import ./bin_map { Row, final_bin }
+import ./bin_map { Hold, Row, final_bin }
 import ./cells { Cells, describe, describe_all, place }
+import ./first_fail { Derived }
 
 // `log_names` has a name for each log that a row's locations refer to.
 pub fn tabulate(
@@ -47,16 +48,20 @@ fn cells_for(die: Die, row: Row, program: Program, log_names: [Text], hold_bin: 
   bin = bin_cell(final_bin(row, program, hold_bin))
   start: Cells = [die.lot, die.wafer, "{die.x}", "{die.y}", "{row.records}", logged_bin, bin]
   details: Cells = match row.ruling {
-    :keep(derived, location) | :rebin(derived, location) => {
-      action = if row.ruling is :keep(_, _) { "keep" } else { "rebin" }
-      decided_by = derived.deciding_test.map(index => program.tests[index].name) else ""
-      [action, decided_by, describe(location, log_names)]
+    :keep(derived, location) => [
+      "keep",
+      decided_by(derived, program),
+      describe(location, log_names),
+    ]
+    :rebin(derived, location) => [
+      "rebin",
+      decided_by(derived, program),
+      describe(location, log_names),
+    ]
+    :hold(hold) => {
+      (reason, places) = explain(hold, program, log_names)
+      ["hold", reason, places]
     }
-    :duplicate(locations) => held("duplicate", describe_all(locations, log_names))
-    :unchecked(flaw, location) => held(flaw.message, describe(location, log_names))
-    :no_result(test, location) =>
-      held("no result for {program.tests[test].name}", describe(location, log_names))
-    :not_passed(location) => held("the tester didn't pass it", describe(location, log_names))
   }
 
   start + details
@@ -64,7 +69,20 @@ fn cells_for(die: Die, row: Row, program: Program, log_names: [Text], hold_bin: 
 
 fn bin_cell(bin: Bin?) -> Text { bin.map(number => "{number}") else "" }
 
-fn held(reason: Str, places: Str) -> Cells { ["hold", reason, places] }
+fn decided_by(derived: Derived, program: Program) -> Text {
+  derived.deciding_test.map(index => program.tests[index].name) else ""
+}
+
+// Why the die is held, and where in the logs to look.
+fn explain(hold: Hold, program: Program, log_names: [Text]) -> (Text, Text) {
+  match hold {
+    :duplicate(locations) => ("duplicate", describe_all(locations, log_names))
+    :unchecked(flaw, location) => (flaw.message, describe(location, log_names))
+    :no_result(test, location) =>
+      ("no result for {program.tests[test].name}", describe(location, log_names))
+    :not_passed(location) => ("the tester didn't pass it", describe(location, log_names))
+  }
+}
 
 pub fn render(table: [Cells]) -> Text {
   var text = "lot,wafer,x,y,records,logged_bin,bin,action,reason,where\n"

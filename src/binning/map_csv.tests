@@ -1,6 +1,5 @@
 import csv
 import model { Location, Test }
-import ./first_fail { Derived }
 
 fn die(x: Int) -> Die { Die { lot: "A1", wafer: "07", x, y: 2 } }
 fn at(log: Size, line: Size) -> Location { Location { log, line } }
@@ -13,10 +12,10 @@ test "each kind of ruling has its cells" {
   rows = Map.of_pairs([
     (die(-10), Row { records: 1, logged_bin: 1, ruling: :keep(passed, at(0, 3)) }),
     (die(1), Row { records: 1, logged_bin: 9, ruling: :rebin(failed, at(1, 1200)) }),
-    (die(2), Row { records: 2, logged_bin: none, ruling: :duplicate([at(0, 8), at(1, 2)]) }),
-    (die(3), Row { records: 1, logged_bin: 1, ruling: :no_result(0, at(0, 12)) }),
-    (die(4), Row { records: 1, logged_bin: 7, ruling: :not_passed(at(0, 20)) }),
-    (unnamed, Row { records: 1, logged_bin: none, ruling: :unchecked(:no_bin, at(1, 40)) }),
+    (die(2), Row { records: 2, logged_bin: none, ruling: :hold(:duplicate([at(0, 8), at(1, 2)])) }),
+    (die(3), Row { records: 1, logged_bin: 1, ruling: :hold(:no_result(0, at(0, 12))) }),
+    (die(4), Row { records: 1, logged_bin: 7, ruling: :hold(:not_passed(at(0, 20))) }),
+    (unnamed, Row { records: 1, logged_bin: none, ruling: :hold(:unchecked(:no_bin, at(1, 40))) }),
   ])
   expect render(tabulate(Program { tests, pass_bin: 1 }, rows, ["a.log", "b.log"], none)) == """
     lot,wafer,x,y,records,logged_bin,bin,action,reason,where

@@ -23,18 +23,16 @@ spec fn are_cells_for(
     and match row.ruling {
       :keep(derived, _) => action == "keep" and bin.bytes == signed_decimal(derived.bin)
       :rebin(derived, _) => action == "rebin" and bin.bytes == signed_decimal(derived.bin)
-      :duplicate(_) | :unchecked(_, _) | :no_result(_, _) | :not_passed(_) =>
-        action == "hold" and shows_held_bin(bin, row, program, hold_bin)
+      :hold(_) => action == "hold" and shows_held_bin(bin, row, program, hold_bin)
     }
     and shows_reason(reason, row, program)
     and match row.ruling {
-      :duplicate(locations) =>
+      :hold(:duplicate(locations)) =>
         places.bytes == locations.map(each => place(each, log_names)).join(", ")
       :keep(_, location)
         | :rebin(_, location)
-        | :unchecked(_, location)
-        | :no_result(_, location)
-        | :not_passed(location) => places.bytes == place(location, log_names)
+        | :hold(:unchecked(_, location) | :no_result(_, location) | :not_passed(location)) =>
+          places.bytes == place(location, log_names)
     }
 }
 
@@ -50,11 +48,11 @@ spec fn shows_reason(cell: Str, row: Row, program: Program) -> Bool {
       index = derived.deciding_test else return cell == ""
       program.tests.get(index) is some(test) and cell == test.name
     }
-    :duplicate(_) => cell == "duplicate"
-    :unchecked(flaw, _) => cell == flaw.message
-    :no_result(index, _) => program.tests.get(index) is some(test)
+    :hold(:duplicate(_)) => cell == "duplicate"
+    :hold(:unchecked(flaw, _)) => cell == flaw.message
+    :hold(:no_result(index, _)) => program.tests.get(index) is some(test)
       and cell.bytes == "no result for ".bytes + test.name.bytes
-    :not_passed(_) => cell == "the tester didn't pass it"
+    :hold(:not_passed(_)) => cell == "the tester didn't pass it"
   }
 }
 
@@ -63,9 +61,10 @@ spec fn has_bin_number(cells: Cells) -> Bool {
 }
 
 spec fn differ_only_in_held_bin(plain: Cells, filled: Cells) -> Bool {
-  plain.size == 10 and filled.size == 10 and every column in 0..10 {
-    plain[column] == filled[column] or (column == 6 and plain[7] == "hold")
-  }
+  [lot, wafer, x, y, records, logged_bin, bin, action, reason, places] = plain else return false
+  [_, _, _, _, _, _, filled_bin, _, _, _] = filled else return false
+  filled == [lot, wafer, x, y, records, logged_bin, filled_bin, action, reason, places]
+    and (filled_bin == bin or action == "hold")
 }
 
 pub spec fn is_held_in(cells: [Text], held_in: Bin) -> Bool {
