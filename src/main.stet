@@ -111,16 +111,16 @@ fn report_on(take records: List<Record>, program: Program, options: Options) -> 
 }
 
 fn map_of(take records: List<Record>, program: Program, options: Options) -> Answer {
-  spec dies = bin_map.rows(program, old records, options.retests)
-  spec table = map_csv.tabulate(program, dies, log_names(options), options.hold_bin)
+  spec by_die = bin_map.rows(program, old records, options.retests)
+  spec table = map_csv.tabulate(program, by_die, log_names(options), options.hold_bin)
   claim if succeeds { result.text == map_csv.render(table) }
   claim if succeeds {
-    result.has_findings == not every _, die in dies { die.ruling is :keep(_, _) }
+    result.has_findings == not every _, row in by_die { row.ruling is :keep(_, _) }
   }
 
   // The harm to rule out: a held die is parked in the pass bin, and is shipped as good.
   claim if succeeds {
-    every row in table { not map_csv.is_held_in(row, program.pass_bin) }
+    every cells in table { not map_csv.is_held_in(cells, program.pass_bin) }
   }
 
   rows = bin_map.rows(program, records, options.retests)

@@ -15,10 +15,10 @@ pub type Ruling =
 pub type Hold =
   | duplicate(locations: List<Location>)
   | unchecked(flaw: Flaw, location: Location)
-  | no_result(test: TestIndex, location: Location)
+  | missing_result(test: TestIndex, location: Location)
   | not_passed(location: Location)
 
-// `logged_bin` is that of the die's standing record.
+// What the map says of one die. `logged_bin` is that of the die's standing record.
 pub data Row { records: Size, logged_bin: Bin?, ruling: Ruling }
 
 // The dies are in the order in which they were first logged.
@@ -79,7 +79,7 @@ fn rule_on(program: Program, record: Record) -> Ruling {
 
       // This goes by the bin and not by the failures, since a test's fail bin may be the pass bin.
       if derived.bin == program.pass_bin and covered < program.tests.size {
-        :hold(:no_result(covered, record.location))
+        :hold(:missing_result(covered, record.location))
       } else if derived.bin == logged_bin {
         :keep(derived, record.location)
       } else if derived.bin == program.pass_bin {

@@ -36,11 +36,11 @@ test "a die is never moved into the pass bin, even by a failure" {
 
 test "the pass bin needs a result for every test, whatever bin was logged" {
   covered = each(0..3)
-  expect ruling_on(:complete([], each(1, 6), covered)) == :hold(:no_result(covered, at(0)))
+  expect ruling_on(:complete([], each(1, 6), covered)) == :hold(:missing_result(covered, at(0)))
 }
 
 test "a failure into the pass bin needs every result too" {
-  expect ruling_on(:complete([1], 1, 2)) == :hold(:no_result(2, at(0)))
+  expect ruling_on(:complete([1], 1, 2)) == :hold(:missing_result(2, at(0)))
   expect ruling_on(:complete([1], 1, 3)) == :keep(Derived { bin: 1, deciding_test: 1 }, at(0))
 }
 

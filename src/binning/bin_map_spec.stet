@@ -32,7 +32,7 @@ spec fn is_ruling_on(ruling: Ruling, program: Program, record: Record) -> Bool {
         failures,
       )
       if earns_pass_bin and covered < program.tests.size {
-        return ruling == :hold(:no_result(covered, record.location))
+        return ruling == :hold(:missing_result(covered, record.location))
       }
 
       if earns_pass_bin and logged_bin != program.pass_bin {

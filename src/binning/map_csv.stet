@@ -78,7 +78,7 @@ fn explain(hold: Hold, program: Program, log_names: [Text]) -> (Text, Text) {
   match hold {
     :duplicate(locations) => ("duplicate", describe_all(locations, log_names))
     :unchecked(flaw, location) => (flaw.message, describe(location, log_names))
-    :no_result(test, location) =>
+    :missing_result(test, location) =>
       ("no result for {program.tests[test].name}", describe(location, log_names))
     :not_passed(location) => ("the tester didn't pass it", describe(location, log_names))
   }

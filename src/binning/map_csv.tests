@@ -13,7 +13,7 @@ test "each kind of ruling has its cells" {
     (die(-10), Row { records: 1, logged_bin: 1, ruling: :keep(passed, at(0, 3)) }),
     (die(1), Row { records: 1, logged_bin: 9, ruling: :rebin(failed, at(1, 1200)) }),
     (die(2), Row { records: 2, logged_bin: none, ruling: :hold(:duplicate([at(0, 8), at(1, 2)])) }),
-    (die(3), Row { records: 1, logged_bin: 1, ruling: :hold(:no_result(0, at(0, 12))) }),
+    (die(3), Row { records: 1, logged_bin: 1, ruling: :hold(:missing_result(0, at(0, 12))) }),
     (die(4), Row { records: 1, logged_bin: 7, ruling: :hold(:not_passed(at(0, 20))) }),
     (unnamed, Row { records: 1, logged_bin: none, ruling: :hold(:unchecked(:no_bin, at(1, 40))) }),
   ])

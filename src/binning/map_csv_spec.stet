@@ -31,7 +31,7 @@ spec fn are_cells_for(
         places.bytes == locations.map(each => place(each, log_names)).join(", ")
       :keep(_, location)
         | :rebin(_, location)
-        | :hold(:unchecked(_, location) | :no_result(_, location) | :not_passed(location)) =>
+        | :hold(:unchecked(_, location) | :missing_result(_, location) | :not_passed(location)) =>
           places.bytes == place(location, log_names)
     }
 }
@@ -50,7 +50,7 @@ spec fn shows_reason(cell: Str, row: Row, program: Program) -> Bool {
     }
     :hold(:duplicate(_)) => cell == "duplicate"
     :hold(:unchecked(flaw, _)) => cell == flaw.message
-    :hold(:no_result(index, _)) => program.tests.get(index) is some(test)
+    :hold(:missing_result(index, _)) => program.tests.get(index) is some(test)
       and cell.bytes == "no result for ".bytes + test.name.bytes
     :hold(:not_passed(_)) => cell == "the tester didn't pass it"
   }

@@ -18,13 +18,13 @@ pub data Die { lot: Text, wafer: Text, x: Int, y: Int }
 pub data Location { log: Size, line: Size }
 
 // Why a record doesn't tell what the die's bin should be, or what it was.
-pub table Flaw | message: Str {
-  no_bin       | "the record has no BIN line"
-  unknown_test | "the failing test isn't in the test list"
-  many_tests   | "the failing line names more than one test"
-  no_result    | "the test has neither PASS nor FAIL"
-  unread_fail  | "the line mentions a failure, but its result can't be read"
-  both_results | "the line has both PASS and FAIL"
+pub table Flaw   | message: Str {
+  no_bin         | "the record has no BIN line"
+  unknown_test   | "the failing test isn't in the test list"
+  many_tests     | "the failing line names more than one test"
+  neither_result | "the test has neither PASS nor FAIL"
+  unread_fail    | "the line mentions a failure, but its result can't be read"
+  both_results   | "the line has both PASS and FAIL"
 }
 
 // `covered` is how many tests have a result before the first that has none, in program order. So

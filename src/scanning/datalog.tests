@@ -60,12 +60,12 @@ test "a record that's cut short has no bin" {
 }
 
 test "a record keeps its first flaw" {
-  expect outcomes("DIE 0 0\nCONT\nNEW FAIL") == [:flawed(:no_result, at(2), none)]
+  expect outcomes("DIE 0 0\nCONT\nNEW FAIL") == [:flawed(:neither_result, at(2), none)]
 }
 
 test "a flawed record keeps its own bin" {
   expect outcomes("DIE 0 0\nCONT\nBIN 7\nDIE 0 1\nCONT")
-    == [:flawed(:no_result, at(2), 7), :flawed(:no_result, at(5), none)]
+    == [:flawed(:neither_result, at(2), 7), :flawed(:neither_result, at(5), none)]
 }
 
 test "a failure or a bin that belongs to no die is refused" {

@@ -203,10 +203,15 @@ inline fn Vocabulary.classify_result(self, line: [u8], found: [Match]) -> Line {
   }
 
   if not says_fail {
-    if named is not none and not says_pass { return :unclear(:no_result, says_fail) }
+    if named is not none and not says_pass { return :unclear(:neither_result, says_fail) }
 
     // A line that passes needs a clearer sign, since it may have a field such as FAIL_COUNT=0.
-    may_have_failed = if says_pass { has_fail_word(line, found) } else { mentions_fail(line) }
+    may_have_failed = if says_pass {
+      contains_word_fail_or_failed(line, found)
+    } else {
+      contains_letters_fail(line)
+    }
+
     if may_have_failed { return :unclear(:unread_fail, says_fail) }
     return if named is some(test) and not names_many { :pass(test) } else { :other }
   }
@@ -219,7 +224,7 @@ inline fn Vocabulary.classify_result(self, line: [u8], found: [Match]) -> Line {
 const letter_f = ascii_set("Ff")
 
 // Whether the letters "fail" are anywhere in the line but a Pass/Fail heading, in any case.
-fn mentions_fail(line: [u8]) -> Bool {
+fn contains_letters_fail(line: [u8]) -> Bool {
   claim result == has_letters_fail(line)
 
   first = line.find_in(letter_f) else return false
@@ -242,16 +247,18 @@ const word_letters = ascii_set_where(c => c is 'A'..='Z' | 'a'..='z' | '0'..='9'
 
 // Whether the line has the word "fail" or "failed", in any case, outside the names that were found
 // and any Pass/Fail heading.
-fn has_fail_word(line: [u8], found: [Match]) -> Bool {
+fn contains_word_fail_or_failed(line: [u8], found: [Match]) -> Bool {
   claim if result { has_letters_fail(line) }
 
   first = line.find_in(letter_f) else return false
   any at in first..line.size {
-    is_fail_word_at(line, at) and not is_in_heading(line, at) and not is_in_name(at, found)
+    is_word_fail_or_failed_at(line, at)
+      and not is_in_heading(line, at)
+      and not is_in_name(at, found)
   }
 }
 
-fn is_fail_word_at(line: [u8], at: Size) -> Bool {
+fn is_word_fail_or_failed_at(line: [u8], at: Size) -> Bool {
   if at > 0 and word_letters.has(line[at - 1]) { return false }
   word = line[at..line.skip(at, word_letters)]
   word.equals_no_case_ascii("fail") or word.equals_no_case_ascii("failed")

@@ -48,7 +48,7 @@ test "a test's name wins over a LOT or WAFER line, but not over a DIE or BIN lin
   program = Program { tests: names.map(name => Test { name, fail_bin: 5 }), pass_bin: 1 }
   vocabulary = Vocabulary.new(program) else panic("the names are valid")
   expect vocabulary.classify(each("LOT ID", "LOT=ID", " WAFER:ID;", "WAFER  ID"))
-    == :unclear(:no_result, false)
+    == :unclear(:neither_result, false)
   expect vocabulary.classify("LOT ID7") == :lot("ID7")
   expect vocabulary.classify("DIE 1 2") == :die(1, 2)
   expect vocabulary.classify("BIN 2") == :bin(2)
@@ -59,7 +59,8 @@ test "a result that can't be placed is unclear" {
   expect classify("VDD_LEAK_LO FAIL") == :unclear(:unknown_test, true)
   expect classify("VDD_LEAK VDD_LEAK_HI FAIL") == :unclear(:many_tests, true)
   expect classify("VDD_LEAK PASS FAIL") == :unclear(:both_results, true)
-  expect classify(each("VDD_LEAK 3uA", "VDD_LEAK *F*", "FAIL SAFE")) == :unclear(:no_result, false)
+  expect classify(each("VDD_LEAK 3uA", "VDD_LEAK *F*", "FAIL SAFE"))
+    == :unclear(:neither_result, false)
 }
 
 test "a failure that's written some other way is unclear" {

@@ -1,14 +1,15 @@
 // The terms that the claims in lines.stet use.
 part of lines
 
-spec fn is_pass_word(word: Str) -> Bool { word == "PASS" or word == "Pass" or word == "pass" }
-spec fn is_fail_word(word: Str) -> Bool { word == "FAIL" or word == "Fail" or word == "fail" }
+// Whether the word is one of the ways to write that result.
+spec fn is_pass_result(word: Str) -> Bool { word == "PASS" or word == "Pass" or word == "pass" }
+spec fn is_fail_result(word: Str) -> Bool { word == "FAIL" or word == "Fail" or word == "fail" }
 
 // Whether the vocabulary has all of the results and the program's tests, and nothing else.
 pub spec fn Vocabulary.is_for(self, program: Program) -> Bool {
   (every at, term in @terms { spells(@finder.names.get(at) else "", term, program) })
     and (every word: Text {
-      if is_pass_word(word) or is_fail_word(word) { @finder.names.has(word) }
+      if is_pass_result(word) or is_fail_result(word) { @finder.names.has(word) }
     })
     and every index in 0..program.tests.size {
       @terms.any(term => term is :test(test) and test == index)
@@ -17,8 +18,8 @@ pub spec fn Vocabulary.is_for(self, program: Program) -> Bool {
 
 spec fn spells(name: Str, term: Term, program: Program) -> Bool {
   match term {
-    :pass => is_pass_word(name)
-    :failed => is_fail_word(name)
+    :pass => is_pass_result(name)
+    :failed => is_fail_result(name)
     :test(index) => program.tests.get(index) is some(test) and test.name == name
   }
 }
@@ -67,7 +68,7 @@ spec fn Vocabulary.is_reading_of(self, reading: Line, line: [u8], found: [Match]
       :both_results => says_fail and says_pass
       :many_tests => says_fail and names_many
       :unknown_test => says_fail and not names_a_test
-      :no_result => names_a_test and not says_fail and not says_pass
+      :neither_result => names_a_test and not says_fail and not says_pass
       :unread_fail => not says_fail and has_letters_fail(line)
       :no_bin => false
     }

@@ -17,7 +17,7 @@ pub table RawLine | text: Str                  | role: Role {
   bad_die         | "DIE 3"                    | :guarded
   bad_bin         | "BIN SUMMARY"              | :guarded
   listed_failure  | "210 VDD_LEAK FAIL"        | :guarded
-  no_result       | "210 VDD_LEAK"             | :guarded
+  neither_result  | "210 VDD_LEAK"             | :guarded
   odd_result      | "210 VDD_LEAK PASS FAILED" | :guarded
   both_results    | "210 VDD_LEAK PASS FAIL"   | :guarded
   many_tests      | "CONT VDD_LEAK FAIL"       | :guarded
