@@ -1,11 +1,50 @@
 # binaudit
 
-Finds misbinned dies in raw tester datalogs. A die's correct soft bin is the bin of its earliest
-failing test in program order, or the pass bin if it failed none. `binaudit` lists each die whose
-logged bin disagrees, or with `--map` gives every die's final bin.
+`binaudit` finds misbinned dies in raw tester datalogs. It's for product engineers on a wafer test
+floor, where a test program that's patched in the middle of a lot can leave dies in the wrong bins.
 
-Build it with `stet build`, which writes tmp/main, and try it on the sample:
+A die's **correct bin** is the bin of its earliest failing test in program order, or the pass bin if
+it failed none. `binaudit` lists each die whose logged soft bin disagrees. It can also print a map
+that gives every die's final bin.
 
+## Running an audit
+Build the program with `stet build`, which writes tmp/main. An audit needs a test list, which gives
+the tests in execution order with their fail bins, and at least one log:
+
+    $ cat examples/tests.csv
+    test,bin
+    CONT_OPEN,9
+    VDD_LEAK,4
+    VDD_LEAK_HI,5
+    SCAN_CHAIN,6
+    $ cat examples/wafer07.log
+    LOT A123
+    WAFER 07
+    DIE X=0 Y=0
+      100 CONT_OPEN    0.61 V   PASS
+      200 VDD_LEAK     1.2 uA   PASS
+      210 VDD_LEAK_HI  3.0 uA   PASS
+      300 SCAN_CHAIN            PASS
+    BIN 1
+    DIE X=1 Y=0
+      100 CONT_OPEN    0.60 V   PASS
+      200 VDD_LEAK     1.9 uA   PASS
+      210 VDD_LEAK_HI  14.2 uA  FAIL
+    BIN 4
+    DIE X=2 Y=0
+      300 SCAN_CHAIN            FAIL
+      100 CONT_OPEN    1.80 V   FAIL
+    BIN 6
+    DIE X=3 Y=0
+      100 CONT_OPEN    1.75 V   FAIL
+    BIN 9
+    DIE X=3 Y=0
+      100 CONT_OPEN    0.62 V   PASS
+    BIN 1
+    DIE X=4 Y=0
+      100 CONT_OPEN    0.59 V   PASS
+      220 VDD_LEAK_LO  8.8 uA   FAIL
+    BIN 4
     $ tmp/main --tests examples/tests.csv examples/wafer07.log
     Misbinned
     Lot   Wafer  X  Y  Logged bin  Correct bin  Deciding test  Where
@@ -22,18 +61,108 @@ Build it with `stet build`, which writes tmp/main, and try it on the sample:
 
     5 dies: 1 correct, 2 misbinned, 1 duplicate, 1 unchecked
 
-Name as many logs as you like, or `-` for standard input. The pass bin is 1, unless you give
-`--pass-bin N`. The exit code is 0 if every die is correct, 1 if any is listed, 2 for bad input
-and 3 if the report couldn't be written. Giving `--tests`, `--pass-bin` or `--hold-bin` twice is bad
-input, even with the same value.
+A die's **record** is the lines from its `DIE` line to its `BIN` line. The report only counts the
+correct dies, and lists each of the others once:
+- A **misbinned** die was logged in the wrong bin. Die 2 0 logged `SCAN_CHAIN` first, but
+  `CONT_OPEN` comes earlier in the program, so that test decides.
+- A **duplicate** has several records with the same lot, wafer and coordinates, whichever logs
+  they're in. That includes a deliberate retest, and every die of a log that's named twice.
+- An **unchecked** die has a flaw in its record, so the audit can't tell whether its bin is right.
 
-Two records are of the same die if they have the same lot, wafer and coordinates, whichever logs
-they're in. So a deliberate retest is listed as a **duplicate**, as is every die of a log that's
-named twice.
+Before you rely on a clean report, read "What the audit can't see".
+
+Name as many logs as you like, or `-` for standard input. The pass bin is 1, unless you give
+`--pass-bin N`. Giving `--tests`, `--pass-bin` or `--hold-bin` twice is bad input, even with the
+same value, and so is giving `--retests` or `--hold-bin` without `--map`.
+
+| Exit code | Meaning |
+|-|-|
+| 0 | Every die is correct, or with `--map` every die keeps its bin. |
+| 1 | The report lists a die, or the map rebins or holds one. |
+| 2 | The input is bad, so the audit stopped and printed no report or map. |
+| 3 | The report or the map couldn't be written. |
+
+## The test list
+The list is a CSV file in UTF-8, with a row for each test. It needs a header with the columns `test`
+and `bin`, and other columns are ignored.
+
+Names and logs are both read as **fields**, which are separated by spaces, tabs, form feeds or any
+of `, ; : = | "`. A name may have several fields, as `IDD LOW` does, and output shows it as it's
+listed. The list is refused if a name has no field, has the same fields as an earlier one, as
+`IDD:LOW` has after `IDD LOW`, or is just one field that's a keyword or a result, such as `BIN` or
+`FAIL:`.
+
+## The datalogs
+A log is text with the lines below, and other lines are ignored. A tester that writes another format
+needs a converter. `LOT`, `WAFER`, `DIE` and `BIN` are the **keywords**.
+
+| Line | Meaning |
+|-|-|
+| `LOT A123`, `WAFER 07` | These are optional, and apply to the dies that follow in the same file. |
+| `DIE X=3 Y=-4` or `DIE 3 -4` | This begins a die's record. |
+| `210 VDD_LEAK_HI 14.2 uA FAIL` | A result is any line with a test's name and `PASS` or `FAIL`, in any order. `Pass`, `pass`, `Fail` and `fail` work too. |
+| `BIN 4` | This is the soft bin that the tester assigned. It ends the record, so the die's results have to come before it. |
+
+A line ends with a line feed or a carriage return, and either counts in line numbers. But any run of
+carriage returns just before a line feed makes one line end with it. A form feed doesn't end a line.
+
+A test's name matches only whole fields, case included, and wins over any shorter name inside it. It
+matches wherever its fields come in a row, whatever separators the list or the log has around them,
+so `IDD  LOW` and `IDD: LOW` are both the test `IDD LOW`.
+
+`Pass/Fail`, as a whole field and in any case, is neither a result nor a mention of a failure. The
+rest of its line is read as usual, so `VDD_LEAK Pass/Fail: PASS` passes.
+
+### What makes a die unchecked
+Each of these is a **flaw** in a record:
+- It has no `BIN` line.
+- A failing line names no listed test, or names several.
+- A line names a listed test and has neither PASS nor FAIL, or any line has both.
+- A line mentions a failure in some other way, as `NEW_T FAILED` and `[VDD_LEAK] [FAIL]` do. On a
+  line with no result, the letters `fail` are enough for that, in any case, even in a harmless
+  `Failures: 0`. On a line that passes, it takes the word `fail` or `failed` outside a listed name,
+  so `FAIL_COUNT=0 PASS` still passes.
+
+### What stops the audit
+Each of these is bad input:
+- A log has no dies, a keyword's line is malformed, or a `FAIL` or `BIN` is outside a record.
+- A line inside a record ends with a `DIE` line, as `200 VDD_LEDIE 3 4` and even a harmless
+  `next DIE 3 4` do. The log may have broken off there and gone on with another die.
+- A log has a NUL byte anywhere in it. That usually means that some or all of it is in UTF-16, which
+  has to be converted to UTF-8 first.
+
+### Skipping harmless lines
+Nothing in a log tells the harmless `failing pins: IO3` from `Failing test: NEW_T`. So if a note
+makes dies unchecked, a header or a footer stops the audit, or `WAFER START` is taken for a wafer,
+give the start of that line to `--ignore TEXT`, as many times as you need. This log has all of
+those:
+
+    $ tmp/main --tests examples/tests.csv --ignore "failing pins" --ignore "Stop on fail" \
+        --ignore "Pass:" --ignore "WAFER START" examples/wafer08.log
+    Misbinned
+    Lot   Wafer  X  Y  Logged bin  Correct bin  Deciding test  Where
+    A123  08     1  0  4           9            CONT_OPEN      examples/wafer08.log:9
+
+    2 dies: 1 correct, 1 misbinned, 0 duplicate, 0 unchecked
+
+TEXT needs at least one field. A line matches if those are its first fields, in order and in full,
+case included. The separators don't matter, so `failing pins` matches `  failing  pins: IO3`, but
+not `failing pins2` or `no failing pins`.
+
+A line that matches is skipped. It makes no die unchecked, doesn't stop the audit and names no lot
+or wafer, but it still counts in line numbers. These are read as usual, even if they match:
+- A line with a NUL byte.
+- A well-formed `DIE` or `BIN` line.
+- Inside a record, a line that names a listed test, has a keyword as its first field, or ends with a
+  `DIE` line. Outside a record, even a tally such as `Total VDD_LEAK FAIL 3` can be skipped.
+
+**Careful: `--ignore` can hide the failure of a test that isn't listed.** With `--ignore 210`, the
+line `210 NEW_T FAIL` is skipped, and its die can be called correct or kept in the pass bin. So give
+as much of the harmless line as you can.
 
 ## The bin map
 `--map` prints a CSV file in place of the report, with a row for every die, in the order in which
-they were first logged:
+they were first logged. Each die keeps its bin, is rebinned, or is held for someone to look at:
 
     $ tmp/main --tests examples/tests.csv --map examples/wafer07.log
     lot,wafer,x,y,records,logged_bin,bin,action,reason,where
@@ -45,7 +174,8 @@ they were first logged:
 
 A die is judged by its **standing record**, which is its only one, or the one that `--retests`
 picks. `records` is how many it has, and `logged_bin` is the standing record's `BIN`, if there is
-one. The first of these that applies gives the rest:
+one. `bin` is the correct bin, and is empty for a held die. An unnamed lot or wafer is empty too.
+The first of these that applies gives the rest:
 
 | If | `action` | `reason` | `where` |
 |-|-|-|-|
@@ -56,26 +186,21 @@ one. The first of these that applies gives the rest:
 | The correct bin is the pass bin | `hold` | `the tester didn't pass it` | The `DIE` line |
 | Otherwise | `rebin` | The deciding test | The `DIE` line |
 
-`bin` is the correct bin. For a held die it's empty, unless you give `--hold-bin`. An unnamed lot or
-wafer is empty too. Lines end with a line feed, and a cell is quoted only if it has a comma, a
-double quote or a line break. The exit code is 0 if every action is `keep`, and 1 otherwise. Codes 2
-and 3 are as for the report.
+Lines end with a line feed, and a cell is quoted only if it has a comma, a double quote or a line
+break.
 
 A test has a result if a line in the record says PASS or FAIL, and names that test and no other
-listed one. A die whose correct bin isn't the pass bin needs no other results, since testers stop at
-a failure. The report doesn't look for missing results, so it can call a die correct that the map
-holds.
+listed one. So **with a log of failures alone, the map holds every good die.** The report doesn't
+look for missing results, so it can call a die correct that the map holds. A die whose correct bin
+isn't the pass bin needs no other results, since testers stop at a failure.
 
 **The map never moves a die into the pass bin,** since no log shows every reason for a reject. That
 goes for a die whose deciding test has the pass bin, too. The report still lists such a die as
 misbinned. A good die that was rejected by mistake needs a retest, or a release by hand.
 
-**With a log of failures alone, the map holds every good die,** since nothing shows that its tests
-ran. And **what the audit can't see, the map can't either** (see the list below).
-
 ### Retests
 With `--map --retests`, a die's last record stands. Order is by log, as you name them, and then by
-line, so name the retests last:
+line, so name the retests last. Here die 2 0 passes every test in the second log:
 
     $ tmp/main --tests examples/tests.csv --map --retests examples/wafer07.log examples/retest07.log
     lot,wafer,x,y,records,logged_bin,bin,action,reason,where
@@ -85,10 +210,9 @@ line, so name the retests last:
     A123,07,3,0,2,1,,hold,no result for VDD_LEAK,examples/wafer07.log:21
     A123,07,4,0,1,4,,hold,the failing test isn't in the test list,examples/wafer07.log:26
 
-Earlier records count only in `records`. Their failures, passes and problems are forgotten, so a
+Earlier records count only in `records`. Their failures, passes, flaws and bins are forgotten, so a
 retest has to run every test for its die to get the pass bin. A die that lacks a lot or a wafer id
-stays a duplicate, since its records may be from different wafers. Without `--map`, `--retests` is
-bad input.
+stays a duplicate, since its records may be from different wafers.
 
 **Careful: `--retests` trusts the lot and wafer ids.** If a `WAFER` line is missed, or every wafer's
 is followed by a `WAFER START` that you don't `--ignore`, one wafer's dies are taken for retests of
@@ -96,7 +220,7 @@ another's. So check that `records` is what you expect.
 
 ### A bin for every die
 A map can only be loaded for sorting if every die has a bin. With `--map --hold-bin N`, each held
-die is parked in one until someone looks at it:
+die is parked in one:
 
     $ tmp/main --tests examples/tests.csv --map --hold-bin 99 examples/wafer07.log
     lot,wafer,x,y,records,logged_bin,bin,action,reason,where
@@ -107,120 +231,47 @@ die is parked in one until someone looks at it:
     A123,07,4,0,1,4,4,hold,the failing test isn't in the test list,examples/wafer07.log:26
 
 A held die stays in its `logged_bin`, which needn't follow first-fail order. If it has none, as with
-a duplicate or a record with no `BIN` line, it gets N. With `--retests`, only the standing record's
-bin counts. No other cell changes, so the action is still `hold` and the exit code is still 1.
-
-N is a whole number of 0 or more, and may be a test's fail bin. Without `--map`, `--hold-bin` is bad
-input.
+a duplicate or a record with no `BIN` line, it gets N, which is a whole number of 0 or more and may
+be a test's fail bin. No other cell changes, so the action is still `hold`.
 
 **A held die is never parked in the pass bin,** where it would be sorted as good. One that was
-logged there gets N. If N is itself the pass bin and a held die would get it, that's bad input, and
-no map is printed.
+logged there gets N. If N is itself the pass bin and a held die would get it, that's bad input.
 
-## The test list
-A CSV file in UTF-8, with a row for each test in execution order. It needs a header with the
-columns `test` and `bin` (the test's fail bin). Other columns are ignored. A name may have spaces
-and other separators in it, and output shows it as it's listed. The list is refused if a name has no
-field, has the same fields as an earlier one, as `IDD:LOW` has after `IDD LOW`, or is just one field
-that's a keyword or a result, such as `BIN` or `FAIL:`.
-
-## The datalogs
-A log is text, with the lines below. A tester that writes another format needs a converter.
-
-| Line | Meaning |
-|-|-|
-| `LOT A123`, `WAFER 07` | Optional. They apply to the dies that follow in the same file. |
-| `DIE X=3 Y=-4` or `DIE 3 -4` | Begins a die's record. |
-| `210 VDD_LEAK_HI 14.2 uA FAIL` | A result: any line with a test's name and `PASS` or `FAIL`, in any order. `Pass`, `pass`, `Fail` and `fail` work too. |
-| `BIN 4` | The soft bin that the tester assigned. Ends the record, so the die's results have to come before it. |
-
-A line ends with a line feed or a carriage return, and either counts in line numbers. But any run of
-carriage returns just before a line feed makes one line end with it.
-
-Other lines are ignored. Fields are separated by spaces, tabs, form feeds or any of `, ; : = | "`. A
-form feed doesn't begin a new line. A test's name matches only whole fields, case included. It may
-span several, as `IDD LOW` does, and then wins over any shorter name inside it. It matches wherever
-its fields come in a row, whatever separators the list or the log has around them, so `IDD  LOW` and
-`IDD: LOW` are that test too.
-
-A die is **unchecked** if its record has no `BIN` line, a failing line that names no listed test or
-several, a listed test with no result, or a line with both results. So is one whose record mentions
-a failure in some other way, as `NEW_T FAILED` and `[VDD_LEAK] [FAIL]` do. On a line with no result,
-the letters `fail` are enough for that, in any case, even in a harmless `Failures: 0`. On a line
-that passes, it takes the word `fail` or `failed` outside a listed name, so `FAIL_COUNT=0 PASS`
-still passes.
-
-`Pass/Fail`, as a whole field and in any case, is neither a result nor a mention of a failure. The
-rest of its line is read as usual, so `VDD_LEAK Pass/Fail: PASS` passes.
-
-A malformed `LOT`, `WAFER`, `DIE` or `BIN` line, a `FAIL` or `BIN` outside a record, or a log with
-no dies stops the audit. So does a line inside a record that ends with a `DIE` line, as
-`200 VDD_LEDIE 3 4` does, since the log may have broken off there and gone on with another die.
-
-A NUL byte anywhere in a log stops the audit too, even on a line that `--ignore` matches. It usually
-means that some or all of the log is in UTF-16, which has to be converted to UTF-8 first. **Other
-foreign text may still be passed over,** along with any dies in it, if it's joined to a good log.
-
-### Skipping harmless lines
-Nothing in a log tells the harmless `failing pins: IO3` from `Failing test: NEW_T`. So if a note
-makes dies unchecked, a header or a footer stops the audit, or `WAFER START` is taken for a wafer,
-give the start of that line to `--ignore TEXT`, as many times as you need:
-
-    $ tmp/main --tests examples/tests.csv --ignore "failing pins" --ignore "Stop on fail" \
-        --ignore "Pass:" --ignore "WAFER START" examples/wafer08.log
-    Misbinned
-    Lot   Wafer  X  Y  Logged bin  Correct bin  Deciding test  Where
-    A123  08     1  0  4           9            CONT_OPEN      examples/wafer08.log:9
-
-    2 dies: 1 correct, 1 misbinned, 0 duplicate, 0 unchecked
-
-**Careful: `--ignore` can hide the failure of a test that isn't listed.** With `--ignore 210`, the
-line `210 NEW_T FAIL` is skipped, and its die can be called correct. So give as much of the harmless
-line as you can.
-
-TEXT is split into fields as a log's line is, and needs at least one. A line matches if those are
-its first fields, in order and in full, case included. The separators don't matter, so
-`failing pins` matches `  failing  pins: IO3`, but not `failing pins2` or `no failing pins`.
-
-A line that matches is skipped. It makes no die unchecked, doesn't stop the audit and names no lot
-or wafer, but it still counts in line numbers. These are read as usual, even if they match:
-- A line with a NUL byte.
-- A well-formed `DIE` or `BIN` line.
-- Inside a record, a line that names a listed test, has `LOT`, `WAFER`, `DIE` or `BIN` as its first
-  field, or ends with a `DIE` line.
-
-Outside a record any other line can be skipped, even a tally such as `Total VDD_LEAK FAIL 3`.
-
-### What the audit can't see
-It can call a die correct, and the map can give it a wrong bin, in spite of any of these:
-- A failure on a line with no mention of one and no listed name as a field, such as `NEW_T NG`,
-  `NEW_T Pass/Fail: F` or `[VDD_LEAK] [F]`, or on a line that says `PASS` and not the word `fail` or
-  `failed`.
-- A failure on a line that `--ignore` skipped.
-- A failure after the die's `BIN` line that isn't written as `FAIL`, such as `VDD_LEAK FAILED`.
-- An unlisted test that fails on a line that names one listed test. With only `IDD` listed,
-  `IDD LOW FAIL` counts as a failure of `IDD`. In the same way, the map counts `IDD LOW PASS` as a
-  result for `IDD`.
-- A log that's cut off between two records, or inside its last bin number, so that `BIN 12` reads as
+## What the audit can't see
+The report can call a die correct, and the map can give it a wrong bin, in any of these cases:
+- A failure is on a line with no mention of one and no listed name as a field, such as `NEW_T NG`,
+  `NEW_T Pass/Fail: F` or `[VDD_LEAK] [F]`.
+- A failure is on a line that says `PASS` and not the word `fail` or `failed`.
+- A failure comes after the die's `BIN` line and isn't written as `FAIL`, as in `VDD_LEAK FAILED`.
+- An unlisted test's line names one listed test. With only `IDD` listed, `IDD LOW FAIL` counts as a
+  failure of `IDD`, and the map counts `IDD LOW PASS` as a result for `IDD`.
+- A log is cut off between two records, or inside its last bin number, so that `BIN 12` reads as
   `BIN 1`. A record only counts as cut short if it has no `BIN` line, and a log with no final line
   break is trusted.
 
-It also misses a `LOT` or `WAFER` line that's written another way, as `Wafer 2` is, or that's stuck
-to the end of a line that broke off. The dies after it stay in the lot and wafer before, where they
-may show as duplicates, or with `--retests` replace that wafer's dies.
+Dies can also be lost, or put on the wrong wafer:
+- Foreign text that has no NUL byte may be passed over, along with any dies in it, if it's joined to
+  a good log.
+- A `LOT` or `WAFER` line is missed if it's written another way, as `Wafer 2` is, or is stuck to the
+  end of a line that broke off. The dies after it stay in the lot and wafer before, where they may
+  show as duplicates.
 
 ## What's proved
-A log's lines are read into records, and the report and the map are made from those. Each step is
-proved for what the step before gave it, so no proof closes a gap under "What the audit can't see".
-A *flaw* is what makes a die unchecked.
+The compiler proves the rules below for every input, where a test would only try some. A log's lines
+are read into records, and the report and the map are made from those. Each step is proved for what
+the step before gave it, so no proof closes a gap under "What the audit can't see".
+
+Indexes and sums that aren't proved safe are checked at run time, so a bug there would stop the
+audit with a panic. The proofs are about calls that don't panic.
+
+**The test list.** In one that's accepted, every name has a field, and no two have the same fields.
 
 **Names.** A name only matches with a separator or an end of the line on each side. The other rules
 for names and lines assume that the search finds just the names whose fields come in a row, whatever
 separates them, which is only tested. Given that, the longest name wins: no match is inside a longer
 name on that line, and a name is only passed over if it's inside a match.
 
-**Lines.** These are for lines that `--ignore` doesn't skip. The *keywords* are `LOT`, `WAFER`,
-`DIE` and `BIN`.
+**Lines.** These rules, and those for records, are about the lines that `--ignore` doesn't skip.
 - Only a line that begins with a keyword is read as that keyword's line. Such a line is never read
   as anything else, unless the keyword is part of a test's name.
 - A listed name, such as `WAFER ID`, is never read as a `LOT` or `WAFER` line.
@@ -233,16 +284,15 @@ name on that line, and a name is only passed over if it's inside a match.
   it says PASS.
 - The field `Pass/Fail` never counts as a mention of a failure.
 
-**NUL bytes.** A line that has one always stops the audit, whatever is ignored.
-
 **`--ignore`.**
 - A line is skipped exactly when it matches and isn't one of the exceptions under "Skipping harmless
   lines". Then it only counts in the line numbers. Any other line is read as it is without the
   option.
 - Whatever is ignored, no well-formed `DIE` or `BIN` line is skipped. Inside a record, nor is a
   listed test's failure, a `LOT` or `WAFER` line, or a line that's seen to end with a `DIE` line.
+- Whatever is ignored, a line with a NUL byte stops the audit.
 
-**Records.** These are for lines that `--ignore` doesn't skip, too.
+**Records.**
 - Each `DIE` line gives exactly one record, with that line's coordinates and place, and the lot and
   wafer that its own log last named.
 - A record has the bin of its own `BIN` line. It's flawed exactly when it has no `BIN` line or one
@@ -266,8 +316,6 @@ name on that line, and a name is only passed over if it's inside a match.
 - Each die that isn't correct has exactly one row, in its verdict's section, and there are no other
   rows. The row has the die's own bins and deciding test, or its reason, and its line numbers.
 - The last line's counts are those of the rows and of the correct dies, and add up to its total.
-- That report is what's written. If it's written in full, the exit code is 0 when every die has one
-  record, with no flaw and the right bin, and 1 otherwise. If it isn't, the code is 3.
 
 **The map.** The proof stops at the cells, before they're quoted and joined.
 - Every die has exactly one row, and there are no other rows. Its cells are as "The bin map"
@@ -279,18 +327,20 @@ name on that line, and a name is only passed over if it's inside a match.
   pass bin.
 - No map that's written has a held die in the pass bin. If N is the pass bin, that's checked on each
   run, and the map may be refused.
-- That map is what's written. If it's written in full, the exit code is 0 when every action is
-  `keep`, and 1 otherwise. If it isn't, the code is 3.
 
-**The test list.** In one that's accepted, every name has a field, and no two have the same fields.
-Splitting a name into its fields is only tested.
+**The output.** What's written is that report, or with `--map` that map. If the write fails, the
+exit code is 3. Otherwise it's 0 or 1. For the report, it's 0 exactly when every die has one record,
+with no flaw and the right bin, and for the map, exactly when every action is `keep`.
 
 ## What's only tested
+No proof covers these jobs, so they rest on tests alone:
 - That the search finds just the names that are there, however they're spaced. That covers both the
   search library and the code that calls it. It's compared with a slow search, with every separator.
 - Reading the test list, including its order, its bins and the names that are reserved.
-- Splitting a log into lines, including that LF, CRLF and CR line ends give the same answer.
-- Reading the options, refusing a repeated one, and splitting each `--ignore` TEXT into fields.
+- Splitting a log into lines and dropping its byte-order marks, including that LF, CRLF and CR line
+  ends give the same answer.
+- Splitting a name or an `--ignore` TEXT into fields.
+- Reading the options, and refusing a repeated one.
 - Handing the options and each log's lines and name to the proved code, and handing the records on
   to the report or the map. That includes keeping the logs in order, which decides the record that
   stands with `--retests`.
@@ -305,9 +355,8 @@ Splitting a name into its fields is only tested.
 
 Whole audits and maps are compared with plain models, and audits with `--ignore` with an audit of
 the same log with the skipped lines left blank. Scripts check every row of the report for a lot of
-100,000 dies, and of the map for a retested lot of 50,000 dies and 300 tests. Measured by hand, an
-audit of a million dies in 600 MB of logs took 3 seconds and 630 MB of memory, and a map of 50,000
-dies of 300 tests, in 360 MB, took 3 seconds and 40 MB.
+100,000 dies, and of the map for a retested lot of 50,000 dies and 300 tests.
 
-Indexes and sums that aren't proved safe are checked at run time, so a bug there would stop the
-audit with a panic. The proofs are about calls that don't panic.
+## Time and memory
+Measured by hand, an audit of a million dies in 600 MB of logs took 3 seconds and 630 MB of memory,
+and a map of 50,000 dies of 300 tests, in 360 MB, took 3 seconds and 40 MB.
