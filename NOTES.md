@@ -46,7 +46,6 @@ None.
   footer after it as inside that record.
 - An unchecked die is shown with the first flaw in its record.
 - Within each section of the report, dies are in the order in which they were first logged.
-- Tests may share a bin, and it may be the pass bin.
 - A test list is refused if a name has a line feed in it, or the list has two `test` or two `bin`
   columns, or a row with more or fewer cells than the header.
 - In the map, a carriage return counts as a line break, so a cell that has one is quoted. Cells are

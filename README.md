@@ -66,7 +66,8 @@ correct dies, and lists each of the others once:
 - A **misbinned** die was logged in the wrong bin. Die 2 0 logged `SCAN_CHAIN` first, but
   `CONT_OPEN` comes earlier in the program, so that test decides.
 - A **duplicate** has several records with the same lot, wafer and coordinates, whichever logs
-  they're in. That includes a deliberate retest, and every die of a log that's named twice.
+  they're in. That includes a deliberate retest, and every die of a log that's named twice, even
+  through a link.
 - An **unchecked** die has a flaw in its record, so the audit can't tell whether its bin is right.
 
 Before you rely on a clean report, read "What the audit can't see".
@@ -92,13 +93,19 @@ listed. The list is refused if a name has no field, has the same fields as an ea
 `IDD:LOW` has after `IDD LOW`, or is just one field that's a keyword or a result, such as `BIN` or
 `FAIL:`.
 
+Tests may share a bin, and it may be the pass bin. If such a test is a die's earliest failure, the
+die's correct bin is the pass bin, whatever else it failed.
+
+**Careful: a list can be short of tests without warning.** One with no tests at all is accepted. And
+in a column of notes, a cell that's just `"` swallows every row up to the next such cell.
+
 ## The datalogs
 A log is text with the lines below, and other lines are ignored. A tester that writes another format
 needs a converter. `LOT`, `WAFER`, `DIE` and `BIN` are the **keywords**.
 
 | Line | Meaning |
 |-|-|
-| `LOT A123`, `WAFER 07` | These are optional, and apply to the dies that follow in the same file. |
+| `LOT A123`, `WAFER 07` | These are optional, and apply to the dies that follow in the same file. A new lot keeps the last wafer id until a `WAFER` line changes it. |
 | `DIE X=3 Y=-4` or `DIE 3 -4` | This begins a die's record. |
 | `210 VDD_LEAK_HI 14.2 uA FAIL` | A result is any line with a test's name and `PASS` or `FAIL`, in any order. `Pass`, `pass`, `Fail` and `fail` work too. |
 | `BIN 4` | This is the soft bin that the tester assigned. It ends the record, so the die's results have to come before it. |
@@ -192,7 +199,8 @@ break.
 A test has a result if a line in the record says PASS or FAIL, and names that test and no other
 listed one. So **with a log of failures alone, the map holds every good die.** The report doesn't
 look for missing results, so it can call a die correct that the map holds. A die whose correct bin
-isn't the pass bin needs no other results, since testers stop at a failure.
+isn't the pass bin needs no other results, since testers stop at a failure. So it can be kept or
+rebinned even if a test before its deciding one has no result.
 
 **The map never moves a die into the pass bin,** since no log shows every reason for a reject. That
 goes for a die whose deciding test has the pass bin, too. The report still lists such a die as
@@ -216,7 +224,9 @@ stays a duplicate, since its records may be from different wafers.
 
 **Careful: `--retests` trusts the lot and wafer ids.** If a `WAFER` line is missed, or every wafer's
 is followed by a `WAFER START` that you don't `--ignore`, one wafer's dies are taken for retests of
-another's. So check that `records` is what you expect.
+another's, even within one log. A retest that matches no earlier die, as when its log says `WAFER 7`
+for `WAFER 07` or has no ids, gets its own row, and the earlier row stays as it was. So check that
+`records` is what you expect.
 
 ### A bin for every die
 A map can only be loaded for sorting if every die has a bin. With `--map --hold-bin N`, each held
@@ -241,10 +251,15 @@ logged there gets N. If N is itself the pass bin and a held die would get it, th
 The report can call a die correct, and the map can give it a wrong bin, in any of these cases:
 - A failure is on a line with no mention of one and no listed name as a field, such as `NEW_T NG`,
   `NEW_T Pass/Fail: F` or `[VDD_LEAK] [F]`.
-- A failure is on a line that says `PASS` and not the word `fail` or `failed`.
+- A failure is on a line that says `PASS` and not the word `fail` or `failed`. So
+  `VDD_LEAK F pass=2`, `VDD_LEAK did not pass` and `VDD_LEAK SKIPPED pass=1` all count as passes.
+- A harmless line has the field `fail` and a listed name, as `VDD_LEAK fail=0` and
+  `on fail goto CONT_OPEN` do. It counts as that test's failure, and `--ignore` can't skip it.
 - A failure comes after the die's `BIN` line and isn't written as `FAIL`, as in `VDD_LEAK FAILED`.
 - An unlisted test's line names one listed test. With only `IDD` listed, `IDD LOW FAIL` counts as a
   failure of `IDD`, and the map counts `IDD LOW PASS` as a result for `IDD`.
+- Tests are listed by number, so that a measured value reads as a name. With `100` and `200` listed,
+  `300 100 mV FAIL` counts as a failure of `100`, and `100 200 mV PASS` is a result for neither.
 - A log is cut off between two records, or inside its last bin number, so that `BIN 12` reads as
   `BIN 1`. A record only counts as cut short if it has no `BIN` line, and a log with no final line
   break is trusted.
@@ -252,9 +267,11 @@ The report can call a die correct, and the map can give it a wrong bin, in any o
 Dies can also be lost, or put on the wrong wafer:
 - Foreign text that has no NUL byte may be passed over, along with any dies in it, if it's joined to
   a good log.
+- Outside a record, a `DIE` line that's stuck to the end of a line that broke off is missed. If its
+  record has no `BIN` line and no `FAIL` either, that die is left out.
 - A `LOT` or `WAFER` line is missed if it's written another way, as `Wafer 2` is, or is stuck to the
-  end of a line that broke off. The dies after it stay in the lot and wafer before, where they may
-  show as duplicates.
+  end of a line that broke off, or to the Ctrl-Z that ends a DOS file. The dies after it stay in the
+  lot and wafer before, where they may show as duplicates, which hides any that are misbinned.
 
 ## What's proved
 The compiler proves the rules below for every input, where a test would only try some. A log's lines
@@ -359,4 +376,5 @@ the same log with the skipped lines left blank. Scripts check every row of the r
 
 ## Time and memory
 Measured by hand, an audit of a million dies in 600 MB of logs took 3 seconds and 630 MB of memory,
-and a map of 50,000 dies of 300 tests, in 360 MB, took 3 seconds and 40 MB.
+and a map of 50,000 dies of 300 tests, in 360 MB, took 3 seconds and 40 MB. A very large test list
+needs more: 100,000 names of 100 characters took 2.2 GB.
